@@ -1,0 +1,94 @@
+import ./helpers { day }
+
+const sample = """
+  # A comment
+  dates: 2027-09-04 to 2027-09-20 weekly, 2027-08-30
+  spare: 2027-10-02
+  blocked: 2027-09-10 to 2027-09-12
+
+  division: One
+  team: Walton on Thames at Pitch #2
+  team: Stow at Stow on the Wold
+  Division: Two
+  team: Walton Reserves at pitch  #2
+  team: Élan at The Rec
+  closed: Stow on the Wold on 2027-09-04
+  derby: stow v Walton on Thames on 2027-09-18
+  """
+
+test "reads every kind of line" {
+  league = parse(sample)
+  expect league.divisions == ["One", "Two"]
+  expect league.grounds == ["Pitch #2", "Stow on the Wold", "The Rec"]
+  expect league.teams[2] == Team { name: "Walton Reserves", division: 1, ground: 0 }
+  expect "{league.playing_dates.keys()}" == "[2027-09-04, 2027-09-11, 2027-09-18, 2027-08-30]"
+  expect league.spare_dates.keys() == [day("2027-10-02")]
+  expect "{league.blocked_dates.keys()}" == "[2027-09-10, 2027-09-11, 2027-09-12]"
+  expect league.closures.keys() == [(1, day("2027-09-04"))]
+  expect league.derbies.get(Fixture { home: 1, away: 0 }) == day("2027-09-18")
+  expect league.fixtures().map(f => "{f.home}{f.away}") == ["01", "10", "23", "32"]
+}
+
+test "a file saved on Windows reads the same" {
+  expect parse("\u{feff}" + sample.replace("\n", "\r\n")) == parse(sample)
+}
+
+test "names ignore case and spacing" {
+  league = parse(sample)
+  expect league.find_team("éLAN") == 3
+  expect league.find_ground("the\u{a0}rec") == 2
+  expect league.find_team("Walton") is none
+}
+
+test "a mistake is reported with its line" {
+  (line, message) = each(
+    (
+      "teem: A at B",
+      "a line has to begin with one of dates: spare: blocked: division: team: closed: derby:",
+    ),
+    ("dates: 2027-09-04", "\"dates:\" is for the whole league, so put it above the first division"),
+    ("division:", "expected division: NAME"),
+    ("division: ONE", "there's already a division called ONE"),
+    ("team: Ash", "expected team: NAME at GROUND"),
+    (
+      "team: Ash at Park at Ash",
+      "\"at\" is here twice, so write the one that's in a name as \"At\"",
+    ),
+    ("team: STOW at Home", "there's already a team called STOW"),
+    ("team: A\u{1b} at B", "the line has a control character in it"),
+    ("closed: Nowhere on 2027-09-04", "no team above this line plays at Nowhere"),
+    ("closed: The Rec on 2027-02-29", "2027-02-29 isn't a real date in the form 2027-09-04"),
+    (
+      "closed: The Rec on 2027-09-04 to 2027-01-01",
+      "2027-09-04 to 2027-01-01 ends before it begins",
+    ),
+    ("closed: The Rec on 2027-09-04,", "expected DATE, or DATE to DATE, or DATE to DATE weekly"),
+    ("derby: Stow v Ash on 2027-09-04", "no team above this line is called Ash"),
+    ("derby: Stow v Stow on 2027-09-04", "a derby needs two different teams of one division"),
+    ("derby: Stow v Élan on 2027-09-04", "a derby needs two different teams of one division"),
+    (
+      "derby: Stow v Walton on Thames on 2027-09-04",
+      "Stow v Walton on Thames already has a derby date",
+    ),
+  )
+  expect mistake_in("{sample}\n{line}") == Mistake { line: 14, message }
+}
+
+test "a league needs dates, a division, and two teams in each" {
+  expect mistake_in("")?.message == "there's no \"dates:\" line"
+  expect mistake_in("dates: 2027-09-04")?.message == "there's no \"division:\" line"
+  expect mistake_in("{sample}\ndivision: Three\nteam: A at B")?.message
+    == "the division Three needs at least two teams"
+}
+
+test "a damaged file is read or refused, without a panic" (position: u16, new_byte: u8?) {
+  var damaged = copy sample.bytes
+  at = Int(position) % damaged.size
+  if new_byte is some(byte) { damaged[at] = byte } else { damaged.truncate(at) }
+  _ = mistake_in(damaged.utf8_lossy())
+}
+
+fn mistake_in(text: Str) -> Mistake? {
+  _ = parse(text) catch e { return e }
+  none
+}
