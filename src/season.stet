@@ -1,0 +1,122 @@
+// The calendar of matches. Every date that's printed or saved was booked here, so this module's
+// claims hold whatever the planner proposes and whatever a file says.
+import time { Date }
+import ./league { Fixture, League }
+
+// A fixture that has never had a date has no status.
+pub type Status =
+  | booked(Date)
+  | postponed(Date)  // It was called off from this date, and has no new one yet.
+  | clashing(Date)   // The season file has it on this date, when it can't be played.
+
+pub type Obstacle =
+  | not_a_fixture
+  | blocked_date
+  | ground_closed
+  | team_busy(Fixture)
+  | ground_taken(Fixture)
+
+pub type Season { pub readonly league: League, pub readonly statuses: Map<Fixture, Status> }
+  // No team or ground is booked twice on one day.
+  claim every a, first in @statuses {
+    every b, second in @statuses {
+      if a != b and first is :booked(_) and first == second { are_apart(@league, a, b) }
+    }
+  }
+  // Only a division's own matches are booked, and never on a blocked date or at a closed ground.
+  claim every fixture, status in @statuses {
+    if status is :booked(date) { is_allowed(@league, fixture, date) }
+  }
+
+// Whether two matches have four different teams and two different grounds.
+spec fn are_apart(league: League, a: Fixture, b: Fixture) -> Bool {
+  a.home != b.home
+    and a.home != b.away
+    and a.away != b.home
+    and a.away != b.away
+    and league.teams.get(a.home)?.ground != league.teams.get(b.home)?.ground
+}
+
+spec fn is_allowed(league: League, fixture: Fixture, date: Date) -> Bool {
+  is_pairing(league, fixture)
+    and not league.blocked_dates.has(date)
+    and not league.closures.has((league.teams[fixture.home].ground, date))
+}
+
+spec fn is_pairing(league: League, fixture: Fixture) -> Bool {
+  league.teams.get(fixture.home) is some(home)
+    and league.teams.get(fixture.away) is some(away)
+    and home.division == away.division
+    and fixture.home != fixture.away
+}
+
+pub spec fn Season.is_free(self, fixture: Fixture, date: Date) -> Bool {
+  is_allowed(@league, fixture, date) and every other, status in @statuses {
+    if other != fixture and (status == :booked(date) or status == :clashing(date)) {
+      are_apart(@league, fixture, other)
+    }
+  }
+}
+
+pub fn Season.new(take league: League) -> Season {
+  claim result.statuses.is_empty() and identical(result.league, old league)
+
+  Season { league, statuses: Map() }
+}
+
+pub fn Season.date_of(self, fixture: Fixture) -> Date? {
+  if @statuses.get(fixture) is some(:booked(date)) { date } else { none }
+}
+
+// The date that the clubs have in their diaries. A clashing match keeps its teams and its ground
+// from other matches until the secretary has dealt with it.
+pub fn Status.held_date(self) -> Date? {
+  match self {
+    :booked(date) | :clashing(date) => date
+    :postponed(_) => none
+  }
+}
+
+// Returns why the fixture can't be played on that date, or none if it can.
+pub fn Season.obstacle(self, fixture: Fixture, date: Date) -> Obstacle? {
+  claim (result is none) == @is_free(fixture, date)
+
+  if not @league.has_fixture(fixture) { return :not_a_fixture }
+  if @league.blocked_dates.has(date) { return :blocked_date }
+  ground = @league.ground_of(fixture)
+  if @league.is_closed(ground, date) { return :ground_closed }
+
+  for other, status in @statuses {
+    if status.held_date() != date or other == fixture { continue }
+    if other.involves(fixture.home) or other.involves(fixture.away) { return :team_busy(other) }
+    if @league.ground_of(other) == ground { return :ground_taken(other) }
+  }
+
+  none
+}
+
+// Gives the fixture this date in place of any that it had, or fails with the Obstacle.
+pub fn Season.book(edit self, fixture: Fixture, date: Date) {
+  claim succeeds == (old self).is_free(fixture, date)
+  claim if succeeds { @date_of(fixture) == date } else { identical(self, old self) }
+  claim @differs_only_in(old self, fixture)
+
+  if @obstacle(fixture, date) is some(obstacle) { fail obstacle }
+  @statuses[fixture] = :booked(date)
+}
+
+pub spec fn Season.differs_only_in(self, before: Season, fixture: Fixture) -> Bool {
+  identical(@league, before.league) and every other: Fixture {
+    other == fixture or @statuses.get(other) == before.statuses.get(other)
+  }
+}
+
+// The matches that aren't booked.
+pub fn Season.missing(self) -> List<Fixture> {
+  // Each pair in a division has a date at each home, or the match is in this list.
+  claim every fixture: Fixture {
+    result.has(fixture) == (is_pairing(@league, fixture) and @date_of(fixture) is none)
+  }
+
+  @league.fixtures().filter(fixture => @date_of(fixture) is none)
+}

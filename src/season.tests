@@ -1,0 +1,34 @@
+import ./helpers { small_league, versus, week }
+
+test "a team or a ground can't be booked twice on one day" {
+  league = small_league()
+  first = versus(league, "Ash", "Birch")
+  var season = Season(league)
+  season.book(first, week(0))
+
+  for (home, away) in [("Ash", "Deal"), ("Deal", "Ash"), ("Birch", "Deal"), ("Deal", "Birch")] {
+    expect season.obstacle(versus(league, home, away), week(0)) == :team_busy(first)
+  }
+
+  expect season.book(versus(league, "Ash II", "Elm"), week(0)) fails :ground_taken(_)
+  season.book(versus(league, "Elm", "Ash II"), week(0))
+  season.book(versus(league, "Ash II", "Elm"), week(1))
+}
+
+test "blocked dates, closed grounds and matches across divisions are refused" {
+  league = small_league("blocked: {week(1)}", "closed: Mill Lane on {week(2)}")
+  var season = Season(league)
+  expect season.book(versus(league, "Ash", "Birch"), week(1)) fails :blocked_date
+  expect season.book(versus(league, "Ash", "Birch"), week(2)) fails :ground_closed
+  expect season.book(versus(league, "Ash", "Elm"), week(0)) fails :not_a_fixture
+  season.book(versus(league, "Birch", "Ash"), week(2))
+}
+
+test "a match is missing until it's booked" {
+  league = small_league()
+  var season = Season(league)
+  expect season.missing().size == 14
+  season.book(versus(league, "Ash", "Birch"), week(0))
+  expect not season.missing().has(versus(league, "Ash", "Birch"))
+  expect season.missing().has(versus(league, "Birch", "Ash"))
+}
