@@ -1,0 +1,31 @@
+fn expect_round_robin(draw: Draw) {
+  for seat in 0..draw.team_count {
+    games = draw.games[seat]
+    for opponent in 0..draw.team_count {
+      for is_home in [true, false] {
+        meetings = games.count(game => game == Game { opponent, is_home })
+        expect meetings == if opponent == seat { 0 } else { 1 }
+      }
+    }
+
+    for round, game in games {
+      expect draw.games[game.opponent][round] == Game { opponent: seat, is_home: not game.is_home }
+    }
+
+    expect games.count(game => draw.is_bye(game)) == 2 * (draw.team_count % 2)
+  }
+}
+
+test "everyone meets everyone at each home, and has the same number of byes" {
+  expect_round_robin(Draw(each(2..30)))
+}
+
+test "nobody has three in a row at home or away" {
+  draw = Draw(each(2..30))
+  for seat in 0..draw.team_count {
+    venues = draw.games[seat].filter(game => not draw.is_bye(game)).map(game => game.is_home)
+    for at in 2..venues.size {
+      expect venues[at] != venues[at - 1] or venues[at] != venues[at - 2]
+    }
+  }
+}
