@@ -38,3 +38,49 @@ pub fn small_league_text(above: Str = "", below: Str = "") -> Text {
 pub fn small_league(above: Str = "", below: Str = "") -> League {
   league_file.parse(small_league_text(above, below))
 }
+
+// Teams T0, T1 and so on, in divisions of these sizes. Each has its own ground, G0, G1 and so on,
+// except that the first team of each pair in `sharing` plays at the second's.
+pub fn numbered_league(sizes: [Int], weeks: Int, sharing: [(Int, Int)] = []) -> League {
+  var text = "dates: {week(0)} to {week(weeks - 1)} weekly\n", team = 0
+  for division, size in sizes {
+    text += "division: D{division}\n"
+    for _ in 0..size {
+      ground = sharing.first_where(pair => pair.0 == team).map(pair => pair.1) else team
+      text += "team: T{team} at G{ground}\n"
+      team += 1
+    }
+  }
+
+  league_file.parse(text)
+}
+
+pub type Small = Int where 0 <= it < 16
+pub type DivisionSize = Int where 2 <= it <= 5
+
+// The makings of a generated league, which is often too crowded to schedule in full.
+pub data Sketch {
+  sizes: [DivisionSize; 2],
+  weeks: Small,
+  sharing: List<(Small, Small)>,
+  closures: List<(Small, Small)>,
+  derbies: List<(Small, Small, Small)>,
+  blocked: Small?,
+}
+
+pub fn Sketch.league(self) -> League {
+  sharing = @sharing.map(pair => (Int(pair.0), Int(pair.1)))
+  var league = numbered_league(@sizes.map(size => Int(size)), @weeks + 1, sharing)
+  league.spare_dates.add(week(16))
+  if @blocked is some(number) { league.blocked_dates.add(week(number)) }
+  for (ground, number) in @closures {
+    league.closures.add((ground % league.grounds.size, week(number)))
+  }
+
+  for (home, away, number) in @derbies {
+    derby = Fixture { home: home % league.teams.size, away: away % league.teams.size }
+    if league.has_fixture(derby) { league.derbies[derby] = week(number) }
+  }
+
+  league
+}

@@ -1,7 +1,8 @@
 // The calendar of matches. Every date that's printed or saved was booked here, so this module's
 // claims hold whatever the planner proposes and whatever a file says.
 import time { Date }
-import ./league { Fixture, League }
+import ./draw { Round }
+import ./league { Fixture, League, TeamId }
 
 // A fixture that has never had a date has no status.
 pub type Status =
@@ -16,7 +17,16 @@ pub type Obstacle =
   | team_busy(Fixture)
   | ground_taken(Fixture)
 
-pub type Season { pub readonly league: League, pub readonly statuses: Map<Fixture, Status> }
+pub data Bye { team: TeamId, round: Round, date: Date? }
+
+// A match stays in its round even if it's played on another date.
+pub data Rounds { by_fixture: Map<Fixture, Round> = Map(), byes: List<Bye> = [] }
+
+pub type Season {
+  pub readonly league: League,
+  pub readonly rounds: Rounds,
+  pub readonly statuses: Map<Fixture, Status>,
+}
   // No team or ground is booked twice on one day.
   claim every a, first in @statuses {
     every b, second in @statuses {
@@ -58,10 +68,10 @@ pub spec fn Season.is_free(self, fixture: Fixture, date: Date) -> Bool {
   }
 }
 
-pub fn Season.new(take league: League) -> Season {
+pub fn Season.new(take league: League, take rounds: Rounds = Rounds {}) -> Season {
   claim result.statuses.is_empty() and identical(result.league, old league)
 
-  Season { league, statuses: Map() }
+  Season { league, rounds, statuses: Map() }
 }
 
 pub fn Season.date_of(self, fixture: Fixture) -> Date? {

@@ -1,0 +1,79 @@
+// Builds a new season.
+import time { Date }
+import ./league { Fixture, League }
+import ./season { Bye, Rounds, Season }
+import ./timetable { Calendar, Timetable }
+
+// A match, with the date of its round.
+data Wish { fixture: Fixture, date: Date? }
+
+pub fn plan(league: League) -> Season {
+  // A derby is on its day, or has no date.
+  claim every derby, date in league.derbies {
+    result.date_of(derby) == date or result.date_of(derby) is none
+  }
+
+  // Everyone in an odd division has two byes, and nobody in an even one has any.
+  claim every id, team in league.teams {
+    result.rounds.byes.count(bye => bye.team == id)
+      == 2 * (league.teams.count(other => other.division == team.division) % 2)
+  }
+
+  season = propose(league)
+  if not keeps_derby_days(league, season) { panic("the planner moved a derby") }
+  if not has_equal_byes(league, season.rounds.byes) { panic("the planner gave unequal byes") }
+  season
+}
+
+fn keeps_derby_days(league: League, season: Season) -> Bool {
+  every derby, date in league.derbies { (season.date_of(derby) else date) == date }
+}
+
+fn has_equal_byes(league: League, byes: [Bye]) -> Bool {
+  every id, team in league.teams {
+    byes.count(bye => bye.team == id)
+      == if league.teams.count(other => other.division == team.division) % 2 == 1 { 2 } else { 0 }
+  }
+}
+
+fn propose(league: League) -> Season {
+  calendar = Calendar(league)
+  timetables = List.filled_by(league.divisions.size, id => Timetable(league, id, calendar))
+  (rounds, wishes) = read_off(timetables, calendar)
+
+  // A match that's refused stays without a date, and the report says why.
+  var season = Season(league, rounds)
+  for derby, date in league.derbies {
+    season.book(derby, date) catch _ {}
+  }
+
+  for wish in wishes {
+    if league.derbies.has(wish.fixture) { continue }
+    if wish.date is some(date) {
+      season.book(wish.fixture, date) catch _ {}
+    }
+  }
+
+  season
+}
+
+fn read_off(timetables: [Timetable], calendar: Calendar) -> (Rounds, List<Wish>) {
+  var rounds = Rounds {}, wishes = List<Wish>()
+  for timetable in timetables {
+    for round in 0..timetable.draw.round_count() {
+      date = timetable.date_of(round, calendar)
+      for seat, team in timetable.teams {
+        game = timetable.draw.games[seat][round]
+        if timetable.draw.is_bye(game) {
+          rounds.byes.push(Bye { team, round, date })
+        } else if game.is_home {
+          fixture = Fixture { home: team, away: timetable.teams[game.opponent] }
+          rounds.by_fixture[fixture] = round
+          wishes.push(Wish { fixture, date })
+        }
+      }
+    }
+  }
+
+  (rounds, wishes)
+}

@@ -1,0 +1,51 @@
+import ./helpers { Sketch, numbered_league, small_league, versus, week }
+
+test "a division fits into as many dates as it has rounds" {
+  size = each(2..10)
+  season = plan(numbered_league([size], weeks: 2 * (size.round_up(2) - 1)))
+  expect season.missing().is_empty() and season.statuses.size == size * (size - 1)
+}
+
+test "with too few dates, the rest are missing and the byes are still equal" {
+  season = plan(numbered_league([5], weeks: 7))
+  expect season.statuses.size == 14 and season.missing().size == 6
+  expect season.rounds.byes.map(bye => bye.team).sorted() == [0, 0, 1, 1, 2, 2, 3, 3, 4, 4]
+}
+
+test "of two derbies that clash, the first is booked and the second gets no date" {
+  league = small_league(below: "derby: Ash v Birch on {week(2)}\nderby: Ash II v Elm on {week(2)}")
+  season = plan(league)
+  expect season.date_of(versus(league, "Ash", "Birch")) == week(2)
+  expect season.missing().has(versus(league, "Ash II", "Elm"))
+}
+
+test "the final checks refuse a moved derby and a lost bye" {
+  league = small_league(below: "derby: Ash v Birch on {week(2)}")
+  var season = Season(league)
+  season.book(versus(league, "Ash", "Birch"), week(3))
+  expect not keeps_derby_days(league, season)
+
+  odd = numbered_league([3], weeks: 6)
+  expect not has_equal_byes(odd, plan(odd).rounds.byes[1..])
+}
+
+test "in any league, each round gives a team one match or a bye, on playing dates" (
+  sketch: Sketch,
+) {
+  league = sketch.league()
+  season = plan(league)
+  for id, team in league.teams {
+    var rounds = season.rounds.byes.filter(bye => bye.team == id).map(bye => bye.round)
+    for fixture, round in season.rounds.by_fixture {
+      if fixture.involves(id) { rounds.push(round) }
+    }
+
+    round_count = 2 * (sketch.sizes[team.division].round_up(2) - 1)
+    expect rounds.sorted() == List.filled_by(round_count, round => round)
+  }
+
+  for fixture in league.fixtures() {
+    date = season.date_of(fixture) else continue
+    expect league.playing_dates.has(date) or league.derbies.get(fixture) == date
+  }
+}
