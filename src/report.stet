@@ -1,0 +1,194 @@
+// The season as people read it.
+import time { Date }
+import unicode
+import zone
+import ./draw { Round }
+import ./league { Fixture, League, TeamId }
+import ./season { Obstacle, Season }
+
+pub fn whole_season(season: Season) -> Text {
+  league = season.league
+  var paragraphs: List<Text> = [summary(season), "BY DATE\n"]
+  paragraphs.append(days(season))
+  paragraphs.push("BY TEAM\n")
+  for team in 0..league.teams.size { paragraphs.push(team_card(season, team)) }
+  paragraphs.push("UNRESOLVED\n")
+  problems = unresolved(season)
+  if problems.is_empty() { paragraphs.push("Nothing. Every match has a date.\n") }
+  for fixture in problems { paragraphs.push(problem(season, fixture)) }
+  paragraphs.join("\n")
+}
+
+// The matches that need the secretary's attention.
+pub fn unresolved(season: Season) -> List<Fixture> {
+  claim every fixture: Fixture {
+    if season.league.has_fixture(fixture) and season.date_of(fixture) is none {
+      result.has(fixture)
+    }
+  }
+
+  season.missing()
+}
+
+// This names the shared grounds, since a misspelled one would otherwise pass for another ground.
+fn summary(season: Season) -> Text {
+  league = season.league
+  total = league.fixtures().size
+  var text = "{total - season.missing().size} of {total} matches have a date.\n"
+  for id, ground in league.grounds {
+    tenants = league.teams.filter(team => team.ground == id).map(team => team.name)
+    if tenants.size > 1 { text += "{ground} is shared by {tenants.join(" and ")}.\n" }
+  }
+
+  text
+}
+
+// A line of the list by date.
+data Listing { date: Date, division: Size, cells: List<Text> }
+
+fn days(season: Season) -> List<Text> {
+  league = season.league
+  var listings = List<Listing>()
+  for fixture in league.fixtures() {
+    date = season.date_of(fixture) else continue
+    home = league.teams[fixture.home]
+    round = round_text(season.rounds.by_fixture.get(fixture))
+    cells: List<Text> = [
+      league.divisions[home.division],
+      round,
+      league.title(fixture),
+      league.grounds[home.ground],
+    ]
+    listings.push(Listing { date, division: home.division, cells })
+  }
+
+  for bye in season.rounds.byes {
+    date = bye.date else continue
+    team = league.teams[bye.team]
+    cells: List<Text> = [league.divisions[team.division], round_text(bye.round), "Bye: {team.name}"]
+    listings.push(Listing { date, division: team.division, cells })
+  }
+
+  listings.sort_by(listing => (listing.date, listing.division))
+  listings
+    .group_by(listing => listing.date)
+    .map((date, group) => "{date_text(date)}\n{indented_table(group.map(each => each.cells))}")
+}
+
+// A line of a team's card. A bye is neither at home nor away.
+data Outing { date: Date?, round: Round?, is_home: Bool?, details: List<Text> }
+
+fn outings(season: Season, team: TeamId) -> List<Outing> {
+  league = season.league
+  var found = List<Outing>()
+  for opponent in league.teams_in(league.teams[team].division) {
+    if opponent == team { continue }
+    for fixture in [
+      Fixture { home: team, away: opponent },
+      Fixture { home: opponent, away: team },
+    ] {
+      is_home = fixture.home == team
+      venue = if is_home { "home" } else { "away" }
+      found.push(Outing {
+        date: season.date_of(fixture),
+        round: season.rounds.by_fixture.get(fixture),
+        is_home,
+        details: [venue, league.teams[opponent].name, league.grounds[league.ground_of(fixture)]],
+      })
+    }
+  }
+
+  for bye in season.rounds.byes {
+    if bye.team != team { continue }
+    found.push(Outing { date: bye.date, round: bye.round, is_home: none, details: ["bye"] })
+  }
+
+  // What has no date comes last.
+  last = Int.max_value()
+  found.sort_by(
+    outing => (
+      outing.date.map(date => Int(date.day_number())) else last,
+      outing.round.map(round => Int(round)) else last,
+    )
+  )
+  found
+}
+
+fn team_card(season: Season, id: TeamId) -> Text {
+  team = season.league.teams[id]
+  card = outings(season, id)
+  venues = card.filter(outing => outing.date is not none).filter_map(outing => outing.is_home)
+  home_count = venues.count(is_home => is_home)
+  bye_count = card.count(outing => outing.is_home is none)
+
+  var heading = "{team.name} ({season.league.divisions[team.division]}): "
+  heading += "{home_count} home, {venues.size - home_count} away, "
+  if bye_count > 0 { heading += "{bye_count.with_noun("bye", "byes")}, " }
+  heading += "longest spell {longest_spell(venues)}\n"
+  heading + indented_table(card.map(outing => {
+    when: List<Text> = [outing.date.map(date_text) else "no date", round_text(outing.round)]
+    when + outing.details
+  }))
+}
+
+fn longest_spell(venues: [Bool]) -> Int {
+  var longest = 0
+  for spell in venues.chunks_by(is_home => is_home) { longest = max(longest, spell.size) }
+  longest
+}
+
+// Says what's wrong with an unresolved match.
+fn problem(season: Season, fixture: Fixture) -> Text {
+  league = season.league
+  division = league.divisions[league.teams[fixture.home].division]
+  "{league.title(fixture)} ({division}) has no date.\n{causes(season, fixture)}"
+}
+
+fn causes(season: Season, fixture: Fixture) -> Text {
+  league = season.league
+  if league.derbies.get(fixture) is some(date) {
+    return "  It's the derby for {date_text(date)}{objection(season, fixture, date)}.\n"
+  }
+
+  // These are the dates that the secretary could rescue by finding another ground.
+  var idle = league.playing_dates.difference(league.blocked_dates)
+  for other, status in season.statuses {
+    if not other.involves(fixture.home) and not other.involves(fixture.away) { continue }
+    if status.held_date() is some(date) { _ = idle.swap_remove(date) }
+  }
+
+  if idle.is_empty() {
+    return "  There's no playing date on which both teams are free.\n"
+  }
+
+  idle.keys()
+    .sorted()
+    .first_items(3)
+    .map(date => "  Both teams are free on {date_text(date)}{objection(season, fixture, date)}.\n")
+    .join("")
+}
+
+// The end of a sentence about a date. It's empty if the match could be played then.
+fn objection(season: Season, fixture: Fixture, date: Date) -> Text {
+  obstacle = season.obstacle(fixture, date) else return ""
+  ", but {obstacle_text(season.league, fixture, obstacle)}"
+}
+
+pub fn obstacle_text(league: League, fixture: Fixture, obstacle: Obstacle) -> Text {
+  ground = league.grounds[league.ground_of(fixture)]
+  match obstacle {
+    :not_a_fixture => "those aren't two teams of one division"
+    :blocked_date => "that date is blocked"
+    :ground_closed => "{ground} is closed"
+    :team_busy(other) => "{league.title(other)} is on that day"
+    :ground_taken(other) => "{ground} is taken by {league.title(other)}"
+  }
+}
+
+pub fn date_text(date: Date) -> Text { "{zone.format("%a", date.start_of_day())} {date}" }
+
+fn round_text(round: Round?) -> Text { round.map(index => "round {index + 1}") else "" }
+
+fn indented_table(rows: [List<Text>]) -> Text {
+  unicode.format_table(rows, []).lines().map(line => "  {line}\n").join("")
+}
