@@ -45,3 +45,44 @@ fn circle_game(seat_count: Int, seat: Seat, round: Round) -> Game {
 pub fn Draw.round_count(self) -> Size { @games[0].size }
 
 pub fn Draw.is_bye(self, game: Game) -> Bool { game.opponent == @team_count }
+
+// Each change below leaves a full round robin, and is undone by making it again.
+
+// The two teams take each other's places in every round.
+pub fn Draw.swap_teams(edit self, a: Seat, b: Seat) {
+  @games.swap(a, b)
+  for edit row in @games {
+    for edit game in row {
+      if game.opponent == a { game.opponent = b } else if game.opponent == b { game.opponent = a }
+    }
+  }
+}
+
+// The two teams' matches are played in the other order.
+pub fn Draw.swap_venues(edit self, a: Seat, b: Seat) {
+  for (seat, opponent) in [(a, b), (b, a)] {
+    for edit game in @games[seat] {
+      if game.opponent == opponent { game.is_home = not game.is_home }
+    }
+  }
+}
+
+// Two whole rounds change places.
+pub fn Draw.swap_rounds(edit self, first: Round, second: Round) {
+  for edit row in @games { row.swap(first, second) }
+}
+
+// One team's games in two rounds change places. So its opponents' games have to as well, and
+// theirs, until the chain comes back to that team. Returns the seats in the chain.
+pub fn Draw.swap_games(edit self, start: Seat, first: Round, second: Round) -> List<Seat> {
+  var chain = List<Seat>(), seat = start
+  loop {
+    opponent = @games[seat][first].opponent
+    chain.extend([seat, opponent])
+    seat = @games[opponent][second].opponent
+    if seat == start { break }
+  }
+
+  for linked in chain { @games[linked].swap(first, second) }
+  chain
+}

@@ -29,3 +29,32 @@ test "nobody has three in a row at home or away" {
     }
   }
 }
+
+type Change = teams | venues | rounds | games
+
+fn Draw.make(edit self, change: Change, x: u8, y: u8) {
+  (a, b) = (Int(x) % @team_count, Int(y) % @team_count)
+  (first, second) = (Int(x) % @round_count(), Int(y) % @round_count())
+  match change {
+    :teams => @swap_teams(a, b)
+    :venues => @swap_venues(a, b)
+    :rounds => @swap_rounds(first, second)
+    :games => { _ = @swap_games(a, first, second) }
+  }
+}
+
+test "any changes leave a round robin, and each undoes itself" (
+  size: u8,
+  changes: List<(Change, u8, u8)>,
+) {
+  var draw = Draw(2 + size % 9)
+  for (change, x, y) in changes {
+    before = copy draw
+    draw.make(change, x, y)
+    expect_round_robin(draw)
+
+    var undone = copy draw
+    undone.make(change, x, y)
+    expect undone == before
+  }
+}
