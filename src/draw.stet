@@ -73,7 +73,7 @@ pub fn Draw.swap_rounds(edit self, first: Round, second: Round) {
 }
 
 // One team's games in two rounds change places. So its opponents' games have to as well, and
-// theirs, until the chain comes back to that team. Returns the seats in the chain.
+// theirs, until the chain comes back to that team. Returns the teams in the chain.
 pub fn Draw.swap_games(edit self, start: Seat, first: Round, second: Round) -> List<Seat> {
   var chain = List<Seat>(), seat = start
   loop {
@@ -84,5 +84,5 @@ pub fn Draw.swap_games(edit self, start: Seat, first: Round, second: Round) -> L
   }
 
   for linked in chain { @games[linked].swap(first, second) }
-  chain
+  chain.filter(linked => linked < @team_count)
 }

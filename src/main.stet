@@ -11,7 +11,9 @@ import ./season { Season }
 type Command =
   | make(league: cli.File, Make)  // build a season, and print it
 
-data Make {}
+data Make {
+  seed: Int = 1,  // another number gives another season
+}
 
 Command is cli.Cli
 Make is cli.Cli
@@ -41,7 +43,7 @@ fn main() -> u8 {
 
 fn run(command: Command) -> Outcome {
   match command {
-    :make(league, _) => printed(planner.plan(read_league(league)))
+    :make(league, options) => printed(planner.plan(read_league(league), options.seed))
   }
 }
 

@@ -1,13 +1,16 @@
 // Builds a new season.
 import time { Date }
+import ./arrange { arrange }
 import ./league { Fixture, League }
+import ./scoring { Scorer }
 import ./season { Bye, Rounds, Season }
 import ./timetable { Calendar, Timetable }
 
 // A match, with the date of its round.
 data Wish { fixture: Fixture, date: Date? }
 
-pub fn plan(league: League) -> Season {
+// The same league and seed always give the same season.
+pub fn plan(league: League, seed: Int = 1) -> Season {
   // A derby is on its day, or has no date.
   claim every derby, date in league.derbies {
     result.date_of(derby) == date or result.date_of(derby) is none
@@ -19,7 +22,7 @@ pub fn plan(league: League) -> Season {
       == 2 * (league.teams.count(other => other.division == team.division) % 2)
   }
 
-  season = propose(league)
+  season = propose(league, seed)
   if not keeps_derby_days(league, season) { panic("the planner moved a derby") }
   if not has_equal_byes(league, season.rounds.byes) { panic("the planner gave unequal byes") }
   season
@@ -36,9 +39,11 @@ fn has_equal_byes(league: League, byes: [Bye]) -> Bool {
   }
 }
 
-fn propose(league: League) -> Season {
+fn propose(league: League, seed: Int) -> Season {
   calendar = Calendar(league)
-  timetables = List.filled_by(league.divisions.size, id => Timetable(league, id, calendar))
+  derbies = playable_derbies(league)
+  drawn = List.filled_by(league.divisions.size, id => Timetable(league, id, calendar))
+  timetables = arrange(drawn, Scorer(league, derbies, calendar), calendar, seed)
   (rounds, wishes) = read_off(timetables, calendar)
 
   // A match that's refused stays without a date, and the report says why.
@@ -55,6 +60,17 @@ fn propose(league: League) -> Season {
   }
 
   season
+}
+
+// The derbies that can have their days. Of two that clash, the one that was entered first wins.
+fn playable_derbies(league: League) -> Map<Fixture, Date> {
+  var trial = Season(league), playable = Map<Fixture, Date>()
+  for derby, date in league.derbies {
+    trial.book(derby, date) catch _ { continue }
+    playable[derby] = date
+  }
+
+  playable
 }
 
 fn read_off(timetables: [Timetable], calendar: Calendar) -> (Rounds, List<Wish>) {

@@ -1,4 +1,4 @@
-import ./helpers { Sketch, numbered_league, small_league, versus, week }
+import ./helpers { Sketch, day, numbered_league, small_league, versus, week }
 
 test "a division fits into as many dates as it has rounds" {
   size = each(2..10)
@@ -48,4 +48,50 @@ test "in any league, each round gives a team one match or a bye, on playing date
     date = season.date_of(fixture) else continue
     expect league.playing_dates.has(date) or league.derbies.get(fixture) == date
   }
+}
+
+// A team's matches in order of date, as in "HAHHA".
+fn venues(season: Season, team: Size) -> Text {
+  season.league.fixtures()
+    .filter(fixture => fixture.involves(team))
+    .filter_map(fixture => season.date_of(fixture).map(date => (date, fixture.home == team)))
+    .sorted()
+    .map(((_, is_home)) => if is_home { "H" } else { "A" })
+    .join("")
+}
+
+fn expect_complete_with_short_spells(season: Season) {
+  expect season.missing().is_empty()
+  for team in 0..season.league.teams.size {
+    expect not venues(season, team).contains("HHH") and not venues(season, team).contains("AAA")
+  }
+}
+
+test "every ground can be shared, with no date to spare" {
+  sharing = List.filled_by(8, team => (Int(team) + 8, team * 3 % 8))
+  expect_complete_with_short_spells(plan(numbered_league([8, 8], 14, sharing)))
+}
+
+test "rounds are rearranged around closures and derbies, with no date to spare" {
+  var league = numbered_league([8, 7], 14, [(8, 0), (9, 3)])
+  for closure in [(1, week(0)), (2, week(0)), (4, week(5)), (6, week(13))] {
+    league.closures.add((closure.0, closure.1))
+  }
+
+  league.derbies[versus(league, "T1", "T2")] = week(7)
+  league.derbies[versus(league, "T8", "T14")] = week(3)
+  expect_complete_with_short_spells(plan(league))
+}
+
+test "a derby may be on a day when nobody else plays" {
+  league = small_league(below: "derby: Birch v Deal on 2027-09-15")
+  season = plan(league)
+  expect season.missing().is_empty()
+  expect season.date_of(versus(league, "Birch", "Deal")) == day("2027-09-15")
+}
+
+test "the seed decides the season" {
+  league = numbered_league([6], weeks: 10)
+  expect plan(league, seed: 7).statuses == plan(league, seed: 7).statuses
+  expect plan(league, seed: 7).statuses != plan(league, seed: 8).statuses
 }

@@ -1,0 +1,141 @@
+// Judges a set of timetables, and keeps the score up to date as they change a few teams at a time.
+import time { Date }
+import ./draw { Seat }
+import ./league { Fixture, GroundId, League, TeamId }
+import ./timetable { Calendar, Day, Timetable }
+
+// A clash is a match that can't be played on its round's date. Strain is all that's merely
+// unwelcome, and its unit is one team having two in a row at home or away.
+pub data Score { clashes: Int = 0, strain: Int = 0 }
+
+pub Score is Ordered
+
+const same_half_strain = 1     // A pair meets twice in one half of the season.
+const quick_return_strain = 2  // For each round by which a return match comes too soon.
+const stray_derby_strain = 2   // A derby is played apart from the rest of its round.
+
+// What a match adds by being this far into a spell at home or away.
+table spell_strain(position: Int) -> Int {
+  1    => 0
+  2    => 1
+  else => 8 * (position - 2)
+}
+
+data Derby { day: Day, opponent: TeamId, is_home: Bool }
+
+// A day on which a team plays.
+data Outing { day: Day, is_home: Bool }
+
+// One team's season. Its score leaves out clashes with other teams at its ground.
+data Diary { outings: List<Outing> = [], score: Score = Score {} }
+
+data TeamSheet {
+  ground: GroundId,
+  derbies: List<Derby> = [],
+  diary: Diary = Diary {},
+  previous: Diary = Diary {},  // The diary before the latest `update`, for `undo`.
+}
+
+pub type Scorer {
+  pub readonly total: Score = Score {},
+  teams: List<TeamSheet>,
+  // By ground and day, how many more matches it can hold. It's negative if there are clashes.
+  room: List<List<Int>>,
+}
+
+pub fn Scorer.new(league: League, derbies: Map<Fixture, Date>, calendar: Calendar) -> Scorer {
+  var teams = league.teams.map(team => TeamSheet { ground: team.ground })
+  for fixture, date in derbies {
+    day = calendar.dates.find(date) else panic("the calendar has every derby's date")
+    teams[fixture.home].derbies.push(Derby { day, opponent: fixture.away, is_home: true })
+    teams[fixture.away].derbies.push(Derby { day, opponent: fixture.home, is_home: false })
+  }
+
+  room = List.filled_by(league.grounds.size, ground => {
+    calendar.dates.map(date => if league.is_closed(ground, date) { 0 } else { 1 })
+  })
+
+  Scorer { teams, room }
+}
+
+// Takes account of a change to these seats' games.
+pub fn Scorer.update(edit self, timetable: Timetable, seats: [Seat]) {
+  for seat in seats {
+    team = timetable.teams[seat]
+    edit sheet = @teams[team]
+    sheet.previous.rewrite(timetable, seat, sheet.derbies)
+    @exchange_diaries(team)
+  }
+}
+
+// Takes back the latest `update`, which has to have been for the same seats.
+pub fn Scorer.undo(edit self, timetable: Timetable, seats: [Seat]) {
+  for seat in seats { @exchange_diaries(timetable.teams[seat]) }
+}
+
+fn Scorer.exchange_diaries(edit self, team: TeamId) {
+  edit sheet = @teams[team]
+  edit room = @room[sheet.ground]
+  for outing in sheet.diary.outings {
+    if not outing.is_home { continue }
+    if room[outing.day] < 0 { @total.clashes -= 1 }
+    room[outing.day] += 1
+  }
+
+  swap(edit sheet.diary, edit sheet.previous)
+  for outing in sheet.diary.outings {
+    if not outing.is_home { continue }
+    room[outing.day] -= 1
+    if room[outing.day] < 0 { @total.clashes += 1 }
+  }
+
+  @total.clashes += sheet.diary.score.clashes - sheet.previous.score.clashes
+  @total.strain += sheet.diary.score.strain - sheet.previous.score.strain
+}
+
+fn Diary.rewrite(edit self, timetable: Timetable, seat: Seat, derbies: [Derby]) {
+  @outings.clear()
+  @score = Score { strain: return_strain(timetable, seat) }
+  games = timetable.draw.games[seat]
+  for round, day in timetable.days {
+    game = games[round]
+    opponent = timetable.teams.get(game.opponent)
+    if derbies.first_where(d => d.opponent == opponent and d.is_home == game.is_home)
+        is some(derby) {
+      if derby.day != day { @score.strain += stray_derby_strain }
+    } else if derbies.any(d => d.day == day) {
+      @score.clashes += 1
+    } else if opponent is not none {
+      @outings.push(Outing { day, is_home: game.is_home })
+    }
+  }
+
+  for derby in derbies {
+    at = @outings.partition_point(outing => outing.day < derby.day)
+    @outings.insert(at, Outing { day: derby.day, is_home: derby.is_home })
+  }
+
+  var position = 0
+  for at, outing in @outings {
+    position = if at > 0 and @outings[at - 1].is_home == outing.is_home { position + 1 } else { 1 }
+    @score.strain += spell_strain(position)
+  }
+}
+
+// A return match should be in the other half of the season, and a quarter of the rounds away.
+fn return_strain(timetable: Timetable, seat: Seat) -> Int {
+  games = timetable.draw.games[seat]
+  half = games.size / 2
+  var first_met = List<Int?>(), strain = 0
+  first_met.grow_to(timetable.draw.games.size, none)
+  for round, game in games {
+    if first_met[game.opponent] is some(earlier) {
+      if (earlier < half) == (round < half) { strain += same_half_strain }
+      strain += quick_return_strain * max(half.ceil_div(2) - (round - earlier), 0)
+    }
+
+    first_met[game.opponent] = round
+  }
+
+  strain
+}
