@@ -2,12 +2,10 @@
 import time { Date }
 import ./arrange { arrange }
 import ./league { Fixture, League }
+import ./overflow { Wish }
 import ./scoring { Scorer }
 import ./season { Bye, Rounds, Season }
 import ./timetable { Calendar, Timetable }
-
-// A match, with the date of its round.
-data Wish { fixture: Fixture, date: Date? }
 
 // The same league and seed always give the same season.
 pub fn plan(league: League, seed: Int = 1) -> Season {
@@ -46,19 +44,20 @@ fn propose(league: League, seed: Int) -> Season {
   timetables = arrange(drawn, Scorer(league, derbies, calendar), calendar, seed)
   (rounds, wishes) = read_off(timetables, calendar)
 
-  // A match that's refused stays without a date, and the report says why.
+  // A derby that's refused stays without a date. Any other match gets a second chance.
   var season = Season(league, rounds)
   for derby, date in league.derbies {
     season.book(derby, date) catch _ {}
   }
 
-  for wish in wishes {
-    if league.derbies.has(wish.fixture) { continue }
+  others = wishes.filter(wish => not league.derbies.has(wish.fixture))
+  for wish in others {
     if wish.date is some(date) {
       season.book(wish.fixture, date) catch _ {}
     }
   }
 
+  overflow.place_all(edit season, others)
   season
 }
 

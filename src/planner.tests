@@ -95,3 +95,26 @@ test "the seed decides the season" {
   expect plan(league, seed: 7).statuses == plan(league, seed: 7).statuses
   expect plan(league, seed: 7).statuses != plan(league, seed: 8).statuses
 }
+
+test "a whole division on one ground plays one match a day" {
+  size = each(3..=6)
+  sharing = List.filled_by(size, team => (Int(team), 0))
+  expect plan(numbered_league([size], size * (size - 1), sharing)).missing().is_empty()
+}
+
+test "a bye is a day off, and no match is left out if another playing date is free" (
+  sketch: Sketch,
+) {
+  league = sketch.league()
+  season = plan(league)
+  for fixture in league.fixtures() {
+    if league.derbies.has(fixture) { continue }
+    for date in league.playing_dates {
+      if season.rounds.byes.any(bye => fixture.involves(bye.team) and bye.date == date) {
+        expect season.date_of(fixture) != date
+      } else if season.date_of(fixture) is none {
+        expect season.obstacle(fixture, date) is not none
+      }
+    }
+  }
+}

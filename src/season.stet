@@ -115,6 +115,13 @@ pub fn Season.book(edit self, fixture: Fixture, date: Date) {
   @statuses[fixture] = :booked(date)
 }
 
+// Leaves the fixture as if it had never had a date.
+pub fn Season.unbook(edit self, fixture: Fixture) {
+  claim not @statuses.has(fixture) and @differs_only_in(old self, fixture)
+
+  _ = @statuses.swap_remove(fixture)
+}
+
 pub spec fn Season.differs_only_in(self, before: Season, fixture: Fixture) -> Bool {
   identical(@league, before.league) and every other: Fixture {
     other == fixture or @statuses.get(other) == before.statuses.get(other)

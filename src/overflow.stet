@@ -1,0 +1,68 @@
+// Finds other playing dates for the matches of a new season that can't have their round's.
+import time { Date }
+import ./league { Fixture }
+import ./season { Season }
+
+// A match, with the date of its round if that has one.
+pub data Wish { fixture: Fixture, date: Date? }
+
+// How many other matches may be moved to make room for one, in each pass. The last pass takes up
+// any dates that those moves have left free.
+const moves_by_pass = [0, 1, 2, 3, 0]
+
+pub fn place_all(edit season: Season, wishes: [Wish]) {
+  for max_moves in moves_by_pass {
+    // Matches that couldn't be moved. They aren't tried again until something has changed.
+    var tried = Set<Fixture>()
+    for wish in wishes {
+      if season.date_of(wish.fixture) is not none { continue }
+      if place(edit season, wish, max_moves, edit tried) { tried = Set() }
+    }
+  }
+}
+
+// If this returns false, every match has the date that it had before.
+fn place(edit season: Season, wish: Wish, max_moves: Int, edit tried: Set<Fixture>) -> Bool {
+  tried.add(wish.fixture)
+  dates = candidate_dates(season, wish)
+  for date in dates {
+    if try_booking(edit season, wish.fixture, date) { return true }
+  }
+
+  if max_moves == 0 { return false }
+  for date in dates {
+    rival = match season.obstacle(wish.fixture, date) {
+      some(:team_busy(other)) | some(:ground_taken(other)) => other
+      else => continue
+    }
+
+    if tried.has(rival) or season.league.derbies.has(rival) { continue }
+
+    season.unbook(rival)
+    if try_booking(edit season, wish.fixture, date) {
+      if place(edit season, Wish { fixture: rival, date }, max_moves - 1, edit tried) {
+        return true
+      }
+
+      season.unbook(wish.fixture)
+    }
+
+    if not try_booking(edit season, rival, date) { panic("a match couldn't have its date back") }
+  }
+
+  false
+}
+
+fn try_booking(edit season: Season, fixture: Fixture, date: Date) -> Bool {
+  season.book(fixture, date) catch _ { return false }
+  true
+}
+
+// The playing dates on which neither team has a bye, nearest to the wish first.
+fn candidate_dates(season: Season, wish: Wish) -> List<Date> {
+  bye_dates =
+    season.rounds.byes.filter(bye => wish.fixture.involves(bye.team)).filter_map(bye => bye.date)
+  var dates = season.league.playing_dates.keys().filter(date => not bye_dates.has(date)).sorted()
+  if wish.date is some(wanted) { dates.sort_by(date => time.days_between(wanted, date).abs()) }
+  dates
+}
