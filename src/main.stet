@@ -6,17 +6,21 @@ import ./league_file { Mistake }
 import ./planner
 import ./report
 import ./season { Season }
+import ./season_file
 
 // Builds a league's season of home and away matches, and finds makeup dates for postponed ones.
 type Command =
   | make(league: cli.File, Make)  // build a season, and print it
+  // print a saved season, and check it against the league
+  | show(league: cli.File, season: cli.File)
 
 data Make {
-  seed: Int = 1,  // another number gives another season
+  save: cli.File?,  // save the season in this new file
+  seed: Int = 1,    // another number gives another season
 }
 
 Command is cli.Cli
-Make is cli.Cli
+Make is cli.Cli { save as "--save SEASON" }
 
 // The command did nothing, for this reason.
 type Refusal { message: Text }
@@ -43,20 +47,35 @@ fn main() -> u8 {
 
 fn run(command: Command) -> Outcome {
   match command {
-    :make(league, options) => printed(planner.plan(read_league(league), options.seed))
+    :make(league, options) => make(read_league(league), options)
+    :show(league, season) =>
+      printed(decode_season(read_league(league), season, io.read(season.path())))
   }
 }
 
-fn printed(season: Season) -> Outcome {
-  Outcome {
-    output: report.whole_season(season),
-    has_unresolved: not report.unresolved(season).is_empty(),
+fn make(league: League, options: Make) -> Outcome {
+  season = planner.plan(league, options.seed)
+  if options.save is some(file) {
+    io.save_new(file.path(), season_file.encode(season)) catch io.Error { reason: :exists, .. } {
+      fail Refusal { message: "{file} already exists. Choose another name, or remove it first" }
+    }
   }
+
+  printed(season)
+}
+
+fn printed(season: Season) -> Outcome {
+  Outcome { output: report.whole_season(season), has_unresolved: report.has_unresolved(season) }
 }
 
 fn read_league(file: cli.File) -> League {
   text = io.read_text(file.path())
   league_file.parse(text) catch mistake { fail refusal_of(file, mistake) }
+}
+
+fn decode_season(league: League, file: cli.File, contents: [u8]) -> Season {
+  text = contents.utf8() else fail io.error(file.path(), :not_utf8)
+  season_file.decode(league, text) catch mistake { fail refusal_of(file, mistake) }
 }
 
 fn refusal_of(file: cli.File, mistake: Mistake) -> Refusal {

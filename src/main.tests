@@ -1,5 +1,5 @@
 // These tests run the real main on a simulated machine.
-import server/scenarios { CommandResult, run_command, start_command, write_file }
+import server/scenarios { CommandResult, read_file, run_command, start_command, write_file }
 import ./helpers { small_league_text }
 
 const pair = """
@@ -73,6 +73,50 @@ test "a bad league file is refused" with scenarios {
     write_file("other", small_league_text(below: "team: Fir"))
     expect run_command("make other") == refused("other, line 12: expected team: NAME at GROUND")
     expect run_command("--help").stdout.contains("usage")
+  })
+}
+
+test "a saved season is shown as it was made, and is never overwritten" with scenarios {
+  saved = "round,date,home,away,status\n1,2027-09-04,Birch,Ash,\n2,2027-09-11,Ash,Birch,\n"
+  with_tool(() => {
+    made = run_command("make league --save season")
+    expect read_file("season") == saved
+    expect run_command("show league season") == made
+    for name in ["season", "league"] {
+      expect run_command("make league --save {name}")
+        == refused("{name} already exists. Choose another name, or remove it first")
+    }
+
+    expect read_file("league") == pair
+  })
+}
+
+test "show lists what later edits have spoiled" with scenarios {
+  (line, complaint) = each(
+    (
+      "closed: The Rec on 2027-09-04",
+      "Birch v Ash (One) is down for Sat 2027-09-04, but The Rec is closed.",
+    ),
+    (
+      "derby: Ash v Birch on 2027-09-18",
+      "is on Sat 2027-09-11, but its \"derby:\" line says 2027-09-18.",
+    ),
+    ("team: Cedar at Hill Top", "Cedar v Ash (One) has no date."),
+  )
+  with_tool(() => {
+    _ = run_command("make league --save season")
+    write_file("league", pair + line)
+    shown = run_command("show league season")
+    expect shown.exit_code == 1 and shown.stdout.contains(complaint)
+  })
+}
+
+test "show lists byes that an edit has made unequal" with scenarios {
+  with_tool(() => {
+    _ = run_command("make league --save season")
+    write_file("season", ((read_file("season") else "").bytes) + "3,,Ash,,bye")
+    shown = run_command("show league season")
+    expect shown.exit_code == 1 and shown.stdout.ends_with("the same number of byes.\n")
   })
 }
 

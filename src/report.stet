@@ -13,21 +13,42 @@ pub fn whole_season(season: Season) -> Text {
   paragraphs.push("BY TEAM\n")
   for team in 0..league.teams.size { paragraphs.push(team_card(season, team)) }
   paragraphs.push("UNRESOLVED\n")
-  problems = unresolved(season)
-  if problems.is_empty() { paragraphs.push("Nothing. Every match has a date.\n") }
-  for fixture in problems { paragraphs.push(problem(season, fixture)) }
+  if not has_unresolved(season) { paragraphs.push("Nothing. Every match has a date.\n") }
+  for fixture in unresolved(season) { paragraphs.push(problem(season, fixture)) }
+  for name in divisions_with_unequal_byes(season) {
+    paragraphs.push("The teams in {name} don't all have the same number of byes.\n")
+  }
+
   paragraphs.join("\n")
 }
 
+pub fn has_unresolved(season: Season) -> Bool {
+  not unresolved(season).is_empty() or not divisions_with_unequal_byes(season).is_empty()
+}
+
 // The matches that need the secretary's attention.
-pub fn unresolved(season: Season) -> List<Fixture> {
+fn unresolved(season: Season) -> List<Fixture> {
   claim every fixture: Fixture {
     if season.league.has_fixture(fixture) and season.date_of(fixture) is none {
       result.has(fixture)
     }
   }
 
+  derbies = season.league.derbies
   season.missing()
+    + derbies.keys().filter(derby => season.date_of(derby) is some(date) and date != derbies[derby])
+}
+
+// A new season has none, but one of the files may have been edited since.
+fn divisions_with_unequal_byes(season: Season) -> List<Text> {
+  var names = List<Text>()
+  for id, name in season.league.divisions {
+    counts =
+      season.league.teams_in(id).map(team => season.rounds.byes.count(bye => bye.team == team))
+    if counts.min() != counts.max() { names.push(name) }
+  }
+
+  names
 }
 
 // This names the shared grounds, since a misspelled one would otherwise pass for another ground.
@@ -141,7 +162,15 @@ fn longest_spell(venues: [Bool]) -> Int {
 fn problem(season: Season, fixture: Fixture) -> Text {
   league = season.league
   division = league.divisions[league.teams[fixture.home].division]
-  "{league.title(fixture)} ({division}) has no date.\n{causes(season, fixture)}"
+  complaint = match season.statuses.get(fixture) {
+    none => "has no date.\n{causes(season, fixture)}"
+    some(:postponed(date)) => "was postponed from {date_text(date)}.\n"
+    some(:clashing(date)) => "is down for {date_text(date)}{objection(season, fixture, date)}.\n"
+    some(:booked(date)) =>
+      "is on {date_text(date)}, but its \"derby:\" line says {league.derbies[fixture]}.\n"
+  }
+
+  "{league.title(fixture)} ({division}) {complaint}"
 }
 
 fn causes(season: Season, fixture: Fixture) -> Text {

@@ -115,6 +115,13 @@ pub fn Season.book(edit self, fixture: Fixture, date: Date) {
   @statuses[fixture] = :booked(date)
 }
 
+// Puts back a date that was saved, as clashing if it can't be booked.
+pub fn Season.restore(edit self, fixture: Fixture, date: Date) {
+  claim @statuses.get(fixture)?.held_date() == date and @differs_only_in(old self, fixture)
+
+  @book(fixture, date) catch _ { @statuses[fixture] = :clashing(date) }
+}
+
 // Leaves the fixture as if it had never had a date.
 pub fn Season.unbook(edit self, fixture: Fixture) {
   claim not @statuses.has(fixture) and @differs_only_in(old self, fixture)
