@@ -1,6 +1,9 @@
 // The command line and the files. Nothing else in the program uses a port.
 import cli
 import io
+import system
+import time { Date }
+import zone
 import ./league { League }
 import ./league_file { Mistake }
 import ./planner
@@ -9,6 +12,11 @@ import ./season { Season }
 import ./season_file
 
 // Builds a league's season of home and away matches, and finds makeup dates for postponed ones.
+data Options {
+  today: Date?,  // take this as today's date, before which there are no makeups
+  command: Command,
+}
+
 type Command =
   | make(league: cli.File, Make)  // build a season, and print it
   // print a saved season, and check it against the league
@@ -19,7 +27,7 @@ data Make {
   seed: Int = 1,    // another number gives another season
 }
 
-Command is cli.Cli
+Options is cli.Cli { command as "COMMAND" }
 Make is cli.Cli { save as "--save SEASON" }
 
 // The command did nothing, for this reason.
@@ -28,8 +36,8 @@ type Refusal { message: Text }
 data Outcome { output: Text, has_unresolved: Bool = false }
 
 fn main() -> u8 {
-  command = cli.read<Command>("fixtures") catch e { return cli.report(e) }
-  outcome = run(command) catch e {
+  options = cli.read<Options>("fixtures") catch e { return cli.report(e) }
+  outcome = run(options) catch e {
     io.print_error(match e {
       Refusal(refusal) => "fixtures: {refusal.message}"
       io.Error(failure) => "fixtures: {failure.unquoted()}"
@@ -45,15 +53,21 @@ fn main() -> u8 {
   if outcome.has_unresolved { 1 } else { 0 }
 }
 
-fn run(command: Command) -> Outcome {
-  match command {
-    :make(league, options) => make(read_league(league), options)
+fn run(options: Options) -> Outcome {
+  today = options.today else local_date()
+  match options.command {
+    :make(league, choices) => printed(make(read_league(league), choices), today)
     :show(league, season) =>
-      printed(decode_season(read_league(league), season, io.read(season.path())))
+      printed(decode_season(read_league(league), season, io.read(season.path())), today)
   }
 }
 
-fn make(league: League, options: Make) -> Outcome {
+fn local_date() -> Date {
+  here = zone.local(system.time_zone()) catch e { fail Refusal { message: "{e}. Pass --today" } }
+  here.to_local(Clock.now()).date
+}
+
+fn make(league: League, options: Make) -> Season {
   season = planner.plan(league, options.seed)
   if options.save is some(file) {
     io.save_new(file.path(), season_file.encode(season)) catch io.Error { reason: :exists, .. } {
@@ -61,11 +75,14 @@ fn make(league: League, options: Make) -> Outcome {
     }
   }
 
-  printed(season)
+  season
 }
 
-fn printed(season: Season) -> Outcome {
-  Outcome { output: report.whole_season(season), has_unresolved: report.has_unresolved(season) }
+fn printed(season: Season, today: Date) -> Outcome {
+  Outcome {
+    output: report.whole_season(season, today),
+    has_unresolved: report.has_unresolved(season),
+  }
 }
 
 fn read_league(file: cli.File) -> League {

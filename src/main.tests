@@ -58,11 +58,13 @@ test "a clash is listed with its cause, and the exit code is 1" with scenarios {
 
     Ash v Birch (One) has no date.
       Both teams are free on Sat 2027-09-11, but Mill Lane is closed.
+      Makeup dates:
+        Sat 2027-09-18, Sat 2027-09-25
 
     """
   with_tool(() => {
     write_file("league", pair + "closed: Mill Lane on 2027-09-11")
-    made = run_command("make league")
+    made = run_command("make league --today 2027-08-01")
     expect made.exit_code == 1 and made.stdout.ends_with(expected)
   })
 }

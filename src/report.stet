@@ -4,9 +4,10 @@ import unicode
 import zone
 import ./draw { Round }
 import ./league { Fixture, League, TeamId }
+import ./makeup
 import ./season { Obstacle, Season }
 
-pub fn whole_season(season: Season) -> Text {
+pub fn whole_season(season: Season, today: Date) -> Text {
   league = season.league
   var paragraphs: List<Text> = [summary(season), "BY DATE\n"]
   paragraphs.append(days(season))
@@ -14,7 +15,7 @@ pub fn whole_season(season: Season) -> Text {
   for team in 0..league.teams.size { paragraphs.push(team_card(season, team)) }
   paragraphs.push("UNRESOLVED\n")
   if not has_unresolved(season) { paragraphs.push("Nothing. Every match has a date.\n") }
-  for fixture in unresolved(season) { paragraphs.push(problem(season, fixture)) }
+  for fixture in unresolved(season) { paragraphs.push(problem(season, fixture, today)) }
   for name in divisions_with_unequal_byes(season) {
     paragraphs.push("The teams in {name} don't all have the same number of byes.\n")
   }
@@ -158,8 +159,8 @@ fn longest_spell(venues: [Bool]) -> Int {
   longest
 }
 
-// Says what's wrong with an unresolved match.
-fn problem(season: Season, fixture: Fixture) -> Text {
+// Says what's wrong with an unresolved match, and when it could be played.
+pub fn problem(season: Season, fixture: Fixture, today: Date) -> Text {
   league = season.league
   division = league.divisions[league.teams[fixture.home].division]
   complaint = match season.statuses.get(fixture) {
@@ -170,7 +171,17 @@ fn problem(season: Season, fixture: Fixture) -> Text {
       "is on {date_text(date)}, but its \"derby:\" line says {league.derbies[fixture]}.\n"
   }
 
-  "{league.title(fixture)} ({division}) {complaint}"
+  offer = if season.date_of(fixture) is none { makeup_offer(season, fixture, today) } else { "" }
+  "{league.title(fixture)} ({division}) {complaint}{offer}"
+}
+
+fn makeup_offer(season: Season, fixture: Fixture, today: Date) -> Text {
+  dates = makeup.dates_for(season, fixture, today).map(date_text)
+  if dates.is_empty() {
+    return "  No makeup date is free. Try adding \"spare:\" dates.\n"
+  }
+
+  "  Makeup dates:\n" + dates.chunks(4).map(line => "    {line.join(", ")}\n").join("")
 }
 
 fn causes(season: Season, fixture: Fixture) -> Text {

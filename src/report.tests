@@ -1,11 +1,11 @@
-import ./helpers { Sketch }
+import ./helpers { Sketch, week }
 import ./planner
 
 test "each match is printed once, under a date or as unresolved, and on both cards" (
   sketch: Sketch,
 ) {
   league = sketch.league()
-  printed = whole_season(planner.plan(league))
+  printed = whole_season(planner.plan(league), week(0))
   (by_date, some(rest)) = printed.cut_text("BY TEAM") else panic("a section is missing")
   (by_team, some(problems)) = rest.cut_text("UNRESOLVED") else panic("a section is missing")
   for fixture in league.fixtures() {

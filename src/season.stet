@@ -35,7 +35,11 @@ pub type Season {
   }
   // Only a division's own matches are booked, and never on a blocked date or at a closed ground.
   claim every fixture, status in @statuses {
-    if status is :booked(date) { is_allowed(@league, fixture, date) }
+    if status is :booked(date) {
+      is_allowed(@league, fixture, date)
+    } else {
+      is_pairing(@league, fixture)
+    }
   }
 
 // Whether two matches have four different teams and two different grounds.
@@ -117,6 +121,7 @@ pub fn Season.book(edit self, fixture: Fixture, date: Date) {
 
 // Puts back a date that was saved, as clashing if it can't be booked.
 pub fn Season.restore(edit self, fixture: Fixture, date: Date) {
+  require @league.has_fixture(fixture)
   claim @statuses.get(fixture)?.held_date() == date and @differs_only_in(old self, fixture)
 
   @book(fixture, date) catch _ { @statuses[fixture] = :clashing(date) }
