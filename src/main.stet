@@ -4,8 +4,9 @@ import io
 import system
 import time { Date }
 import zone
-import ./league { League }
+import ./league { Fixture, League, TeamId }
 import ./league_file { Mistake }
+import ./makeup { Objection }
 import ./planner
 import ./report
 import ./season { Season }
@@ -18,9 +19,12 @@ data Options {
 }
 
 type Command =
-  | make(league: cli.File, Make)  // build a season, and print it
-  // print a saved season, and check it against the league
-  | show(league: cli.File, season: cli.File)
+  | make(league: cli.File, Make)              // build a season, and print it
+  | show(league: cli.File, season: cli.File)  // print a saved season, and any clashes
+  // call a match off, and list its makeup dates
+  | postpone(league: cli.File, season: cli.File, home: Text, away: Text)
+  // give a date to a match that has none
+  | rebook(league: cli.File, season: cli.File, home: Text, away: Text, date: Date)
 
 data Make {
   save: cli.File?,  // save the season in this new file
@@ -59,6 +63,26 @@ fn run(options: Options) -> Outcome {
     :make(league, choices) => printed(make(read_league(league), choices), today)
     :show(league, season) =>
       printed(decode_season(read_league(league), season, io.read(season.path())), today)
+    :postpone(league, file, home, away) => {
+      (season, fixture) = change_match(
+        read_league(league),
+        file,
+        home,
+        away,
+        (edit saved, chosen) => makeup.postpone(edit saved, chosen),
+      )
+      Outcome { output: report.problem(season, fixture, today) }
+    }
+    :rebook(league, file, home, away, date) => {
+      (season, fixture) = change_match(
+        read_league(league),
+        file,
+        home,
+        away,
+        (edit saved, chosen) => makeup.rebook(edit saved, chosen, date, today),
+      )
+      Outcome { output: "{season.league.title(fixture)} is now on {report.date_text(date)}.\n" }
+    }
   }
 }
 
@@ -76,6 +100,41 @@ fn make(league: League, options: Make) -> Season {
   }
 
   season
+}
+
+// Every change to a saved season goes through here, so that two at once take turns.
+fn change_match(
+  league: League,
+  file: cli.File,
+  home: Str,
+  away: Str,
+  change: pure fn(edit Season, Fixture) fails Objection uses nothing,
+) -> (Season, Fixture) {
+  fixture = find_fixture(league, home, away)
+  var season = Season(league)
+  io.update(file.path(), contents => {
+    season = decode_season(league, file, contents else fail io.error(file.path(), :missing))
+    change(edit season, fixture) catch objection {
+      fail Refusal { message: report.objection_text(league, fixture, objection) }
+    }
+
+    season_file.encode(season).into_bytes()
+  })
+
+  (season, fixture)
+}
+
+fn find_fixture(league: League, home: Str, away: Str) -> Fixture {
+  fixture = Fixture { home: find_team(league, home), away: find_team(league, away) }
+  if not league.has_fixture(fixture) {
+    fail Refusal { message: "{league.title(fixture)} isn't a league match" }
+  }
+
+  fixture
+}
+
+fn find_team(league: League, name: Str) -> TeamId {
+  league.find_team(name) else fail Refusal { message: "the league has no team called \"{name}\"" }
 }
 
 fn printed(season: Season, today: Date) -> Outcome {

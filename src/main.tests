@@ -1,5 +1,8 @@
 // These tests run the real main on a simulated machine.
-import server/scenarios { CommandResult, read_file, run_command, start_command, write_file }
+import server/scenarios {
+  CommandResult, check_all_or_nothing, check_concurrent, read_file, run_command, start_command,
+  write_file,
+}
 import ./helpers { small_league_text }
 
 const pair = """
@@ -119,6 +122,73 @@ test "show lists byes that an edit has made unequal" with scenarios {
     write_file("season", ((read_file("season") else "").bytes) + "3,,Ash,,bye")
     shown = run_command("show league season")
     expect shown.exit_code == 1 and shown.stdout.ends_with("the same number of byes.\n")
+  })
+}
+
+const both = "league season --today 2027-09-01"
+
+test "a match is postponed, and rebooked on a makeup date" with scenarios {
+  offer = """
+    Ash v Birch (One) was postponed from Sat 2027-09-11.
+      Makeup dates:
+        Sat 2027-09-18, Sat 2027-09-25
+
+    """
+  with_tool(() => {
+    _ = run_command("make league --save season")
+    expect run_command("postpone {both} ash birch") == CommandResult { stdout: offer }
+    expect run_command("postpone {both} ash birch") == CommandResult { stdout: offer }
+    expect run_command("show {both}").stdout.ends_with(offer)
+    expect run_command("rebook {both} Ash Birch 2027-09-25")
+      == CommandResult { stdout: "Ash v Birch is now on Sat 2027-09-25.\n" }
+    expect read_file("season")
+      == "round,date,home,away,status\n1,2027-09-04,Birch,Ash,\n2,2027-09-25,Ash,Birch,\n"
+    expect run_command("show {both}").exit_code == 0
+  })
+}
+
+test "a change that's refused says why, and leaves the file alone" with scenarios {
+  (command, message) = each(
+    (
+      "rebook {both} Ash Birch 2027-09-04",
+      "Ash v Birch can't be on Sat 2027-09-04: Birch v Ash is on that day",
+    ),
+    (
+      "rebook {both} Birch Ash 2027-09-18",
+      "Birch v Ash is already on Sat 2027-09-04. To move it, postpone it first",
+    ),
+    (
+      "rebook {both} Ash Birch 2026-09-18",
+      "2026-09-18 has passed. If the match was played then, add --today 2026-09-18",
+    ),
+    ("postpone {both} Ash Ash", "Ash v Ash isn't a league match"),
+    ("postpone {both} Ash Fir", "the league has no team called \"Fir\""),
+    ("postpone league other Ash Birch", "other: no such file or folder"),
+  )
+  with_tool(() => {
+    _ = run_command("make league --save season")
+    _ = run_command("postpone {both} Ash Birch")
+    before = read_file("season")
+    expect run_command(command) == refused(message)
+    expect read_file("season") == before
+  })
+}
+
+test "two commands at once act as if one ran after the other" with scenarios {
+  other =
+    each("rebook {both} Birch Ash 2027-09-18", "rebook {both} Birch Ash 2027-09-25", "show {both}")
+  with_tool(() => {
+    _ = run_command("make league --save season")
+    _ = run_command("postpone {both} Ash Birch")
+    _ = run_command("postpone {both} Birch Ash")
+    check_concurrent("rebook {both} Ash Birch 2027-09-18", other, reads: ["show {both}"])
+  })
+}
+
+test "whatever fails, the season is the old one or the new one" with scenarios {
+  with_tool(() => {
+    _ = run_command("make league --save season")
+    check_all_or_nothing("postpone {both} Ash Birch", reads: ["show {both}"])
   })
 }
 

@@ -1,7 +1,36 @@
-// New dates for matches that have lost theirs.
+// Postponing matches, and finding them new dates.
 import time { Date }
 import ./league { Fixture }
-import ./season { Season }
+import ./season { Obstacle, Season }
+
+pub type Objection =
+  | has_no_date
+  | already_booked(Date)
+  | has_passed(Date)
+  | not_free(Date, Obstacle)
+
+// Postponing a match that's already postponed changes nothing.
+pub fn postpone(edit season: Season, fixture: Fixture) {
+  claim season.date_of(fixture) is none and season.differs_only_in(old season, fixture)
+
+  status = season.statuses.get(fixture) else fail Objection.has_no_date
+  if status.held_date() is some(date) { season.call_off(fixture, date) }
+}
+
+// Any free date will do, since two clubs may agree on a day when the league doesn't play. A match
+// that has a date is refused, or naming the teams the wrong way round would move the return match.
+pub fn rebook(edit season: Season, fixture: Fixture, date: Date, today: Date) {
+  claim succeeds
+    == ((old season).date_of(fixture) is none
+      and date >= today
+      and (old season).is_free(fixture, date))
+  claim if succeeds { season.date_of(fixture) == date } else { identical(season, old season) }
+  claim season.differs_only_in(old season, fixture)
+
+  if season.date_of(fixture) is some(booked) { fail Objection.already_booked(booked) }
+  if date < today { fail Objection.has_passed(date) }
+  season.book(fixture, date) catch obstacle { fail Objection.not_free(date, obstacle) }
+}
 
 // The playing and spare dates on which the match could still be played, earliest first.
 pub fn dates_for(season: Season, fixture: Fixture, today: Date) -> List<Date> {

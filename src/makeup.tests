@@ -1,4 +1,6 @@
-import ./helpers { small_league, versus, week }
+import ./helpers { Sketch, Small, small_league, versus, week }
+import ./planner
+import ./season_file
 
 test "a makeup date needs both teams and the ground, and can't have passed" {
   league = small_league("blocked: {week(4)}", "closed: Mill Lane on {week(6)}")
@@ -11,4 +13,60 @@ test "a makeup date needs both teams and the ground, and can't have passed" {
   expect dates_for(season, fixture, today: week(0)) == [week(0), week(5), week(7)]
   expect dates_for(season, fixture, today: week(1)) == [week(5), week(7)]
   expect dates_for(season, fixture, today: week(8)).is_empty()
+}
+
+test "a clashing match keeps its teams until it's postponed" {
+  league = small_league(below: "closed: Seaside on {week(6)}")
+  (fixture, clashing) = (versus(league, "Ash", "Birch"), versus(league, "Deal", "Ash"))
+  var season = Season(league)
+  season.restore(clashing, week(6))
+  expect dates_for(season, fixture, today: week(6)) == [week(7)]
+  postpone(edit season, clashing)
+  expect dates_for(season, fixture, today: week(6)) == [week(6), week(7)]
+  expect postpone(edit season, fixture) fails :has_no_date
+}
+
+type Event = postpone(u8) | rebook(u8, Small) | close(u8, Small) | move_in(u8, u8)
+
+// This goes through the season file at each step, which the claims don't cover.
+test "through a season's events, nothing is booked twice or changed by the way" (
+  sketch: Sketch,
+  events: List<Event>,
+) {
+  var league = sketch.league()
+  fixtures = league.fixtures()
+  var file = season_file.encode(planner.plan(league))
+  for event in events {
+    var season = season_file.decode(league, file)
+    match event {
+      :postpone(n) => postpone(edit season, fixtures[n % fixtures.size]) catch _ {}
+      :rebook(n, to) => rebook(
+        edit season,
+        fixtures[n % fixtures.size],
+        week(to),
+        week(0),
+      ) catch _ {}
+      :close(n, when) => {
+        _ = league.closures.add((n % league.grounds.size, week(when)))
+      }
+      :move_in(n, ground) =>
+        league.teams[n % league.teams.size].ground = ground % league.grounds.size
+    }
+
+    saved = season_file.encode(season)
+    expect saved.lines().size == file.lines().size
+    expect saved.lines().count(line => not file.lines().has(line)) <= 1
+    file = saved
+    expect_no_double_booking(season_file.decode(league, file))
+  }
+}
+
+fn expect_no_double_booking(season: Season) {
+  var taken = Set<Text>()
+  for fixture in season.league.fixtures() {
+    date = season.date_of(fixture) else continue
+    expect taken.add("{date} team {fixture.home}")
+    expect taken.add("{date} team {fixture.away}")
+    expect taken.add("{date} ground {season.league.teams[fixture.home].ground}")
+  }
 }

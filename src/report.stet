@@ -4,7 +4,7 @@ import unicode
 import zone
 import ./draw { Round }
 import ./league { Fixture, League, TeamId }
-import ./makeup
+import ./makeup { Objection }
 import ./season { Obstacle, Season }
 
 pub fn whole_season(season: Season, today: Date) -> Text {
@@ -166,7 +166,7 @@ pub fn problem(season: Season, fixture: Fixture, today: Date) -> Text {
   complaint = match season.statuses.get(fixture) {
     none => "has no date.\n{causes(season, fixture)}"
     some(:postponed(date)) => "was postponed from {date_text(date)}.\n"
-    some(:clashing(date)) => "is down for {date_text(date)}{objection(season, fixture, date)}.\n"
+    some(:clashing(date)) => "is down for {date_text(date)}{but_clause(season, fixture, date)}.\n"
     some(:booked(date)) =>
       "is on {date_text(date)}, but its \"derby:\" line says {league.derbies[fixture]}.\n"
   }
@@ -187,7 +187,7 @@ fn makeup_offer(season: Season, fixture: Fixture, today: Date) -> Text {
 fn causes(season: Season, fixture: Fixture) -> Text {
   league = season.league
   if league.derbies.get(fixture) is some(date) {
-    return "  It's the derby for {date_text(date)}{objection(season, fixture, date)}.\n"
+    return "  It's the derby for {date_text(date)}{but_clause(season, fixture, date)}.\n"
   }
 
   // These are the dates that the secretary could rescue by finding another ground.
@@ -204,17 +204,29 @@ fn causes(season: Season, fixture: Fixture) -> Text {
   idle.keys()
     .sorted()
     .first_items(3)
-    .map(date => "  Both teams are free on {date_text(date)}{objection(season, fixture, date)}.\n")
+    .map(date => "  Both teams are free on {date_text(date)}{but_clause(season, fixture, date)}.\n")
     .join("")
 }
 
 // The end of a sentence about a date. It's empty if the match could be played then.
-fn objection(season: Season, fixture: Fixture, date: Date) -> Text {
+fn but_clause(season: Season, fixture: Fixture, date: Date) -> Text {
   obstacle = season.obstacle(fixture, date) else return ""
   ", but {obstacle_text(season.league, fixture, obstacle)}"
 }
 
-pub fn obstacle_text(league: League, fixture: Fixture, obstacle: Obstacle) -> Text {
+pub fn objection_text(league: League, fixture: Fixture, objection: Objection) -> Text {
+  title = league.title(fixture)
+  match objection {
+    :has_no_date => "{title} has no date to be postponed from"
+    :already_booked(date) =>
+      "{title} is already on {date_text(date)}. To move it, postpone it first"
+    :has_passed(date) => "{date} has passed. If the match was played then, add --today {date}"
+    :not_free(date, obstacle) =>
+      "{title} can't be on {date_text(date)}: {obstacle_text(league, fixture, obstacle)}"
+  }
+}
+
+fn obstacle_text(league: League, fixture: Fixture, obstacle: Obstacle) -> Text {
   ground = league.grounds[league.ground_of(fixture)]
   match obstacle {
     :not_a_fixture => "those aren't two teams of one division"

@@ -127,6 +127,14 @@ pub fn Season.restore(edit self, fixture: Fixture, date: Date) {
   @book(fixture, date) catch _ { @statuses[fixture] = :clashing(date) }
 }
 
+// Records that the fixture was called off from this date, which frees its teams and its ground.
+pub fn Season.call_off(edit self, fixture: Fixture, date: Date) {
+  require @league.has_fixture(fixture)
+  claim @statuses.get(fixture) == :postponed(date) and @differs_only_in(old self, fixture)
+
+  @statuses[fixture] = :postponed(date)
+}
+
 // Leaves the fixture as if it had never had a date.
 pub fn Season.unbook(edit self, fixture: Fixture) {
   claim not @statuses.has(fixture) and @differs_only_in(old self, fixture)

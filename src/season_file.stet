@@ -8,7 +8,7 @@ import ./season { Bye, Rounds, Season }
 
 const columns: List<Text> = ["round", "date", "home", "away", "status"]
 
-type Entry = meeting(Fixture) | bye(TeamId)
+type Entry = meeting(Fixture) | postponed(Fixture) | bye(TeamId)
 
 data Row { round: Round?, date: Date?, entry: Entry }
 
@@ -21,6 +21,11 @@ pub fn encode(season: Season) -> Text {
     writer.write_cell(row.date.map(date => "{date}") else "")
     cells: List<Text> = match row.entry {
       :meeting(fixture) => [league.teams[fixture.home].name, league.teams[fixture.away].name, ""]
+      :postponed(fixture) => [
+        league.teams[fixture.home].name,
+        league.teams[fixture.away].name,
+        "postponed",
+      ]
       :bye(team) => [league.teams[team].name, "", "bye"]
     }
 
@@ -47,7 +52,11 @@ fn rows_of(season: Season) -> List<Row> {
 
 fn row_of(season: Season, fixture: Fixture) -> Row {
   round = season.rounds.by_fixture.get(fixture)
-  Row { round, date: season.statuses.get(fixture)?.held_date(), entry: :meeting(fixture) }
+  match season.statuses.get(fixture) {
+    none => Row { round, date: none, entry: :meeting(fixture) }
+    some(:booked(date)) | some(:clashing(date)) => Row { round, date, entry: :meeting(fixture) }
+    some(:postponed(date)) => Row { round, date, entry: :postponed(fixture) }
+  }
 }
 
 // The league may have changed since the file was written. A match that can no longer have its date
@@ -61,7 +70,7 @@ pub fn decode(league: League, text: Str) -> Season {
   for row in rows {
     round = row.round else continue
     match row.entry {
-      :meeting(fixture) => rounds.by_fixture[fixture] = round
+      :meeting(fixture) | :postponed(fixture) => rounds.by_fixture[fixture] = round
       :bye(team) => rounds.byes.push(Bye { team, round, date: row.date })
     }
   }
@@ -71,6 +80,7 @@ pub fn decode(league: League, text: Str) -> Season {
     date = row.date else continue
     match row.entry {
       :meeting(fixture) => season.restore(fixture, date)
+      :postponed(fixture) => season.call_off(fixture, date)
       :bye(_) => {}
     }
   }
@@ -116,7 +126,18 @@ fn parse_row(league: League, cells: [Text], edit seen: Set<Fixture>) -> Row {
   title = league.title(fixture)
   if not league.has_fixture(fixture) { fail BadRow { message: "{title} isn't a league match" } }
   if not seen.add(fixture) { fail BadRow { message: "{title} is here twice" } }
-  if not status.is_empty() { fail BadRow { message: "the status has to be empty or bye" } }
+  if status == "postponed" {
+    if date is none {
+      fail BadRow { message: "a postponed match needs the date that it lost" }
+    }
+
+    return Row { round, date, entry: :postponed(fixture) }
+  }
+
+  if not status.is_empty() {
+    fail BadRow { message: "the status has to be empty, postponed or bye" }
+  }
+
   Row { round, date, entry: :meeting(fixture) }
 }
 

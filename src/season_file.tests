@@ -36,7 +36,8 @@ test "a mistake is reported with its line" {
     ("2,,Ash,Fir,", "the league has no team called \"Fir\""),
     ("0,,Ash,Deal,", "0 isn't a round's number"),
     ("2,4/9/27,Ash,Deal,", "4/9/27 isn't a real date in the form 2027-09-04"),
-    ("2,,Ash,Deal,off", "the status has to be empty or bye"),
+    ("2,,Ash,Deal,off", "the status has to be empty, postponed or bye"),
+    ("2,,Ash,Deal,postponed", "a postponed match needs the date that it lost"),
     ("2,,Ash,Deal,bye", "a bye needs a round, and no away team"),
   )
   expect mistake_in("{header}1,,Ash,Birch,\n{row}") == Mistake { line: 3, message }

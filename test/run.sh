@@ -27,8 +27,15 @@ team: Birch at The Rec
 derby: Birch v Ash on 2027-09-04
 END
 
-expect_exit 0 "$PROGRAM" make league.txt
+expect_exit 0 "$PROGRAM" make league.txt --save season.csv
 expect_text out '2 of 2 matches have a date.'
+
+expect_exit 0 "$PROGRAM" postpone league.txt season.csv Ash Birch --today 2027-09-11
+expect_text out 'Sat 2027-09-18'
+expect_exit 1 "$PROGRAM" show league.txt season.csv
+expect_exit 0 "$PROGRAM" --today 2027-09-11 rebook league.txt season.csv Ash Birch 2027-09-18
+expect_exit 0 "$PROGRAM" show league.txt season.csv
+expect_text season.csv '2,2027-09-18,Ash,Birch,'
 
 expect_exit 2 "$PROGRAM" make missing
 expect_text err 'no such file or folder'
