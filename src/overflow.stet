@@ -1,6 +1,6 @@
 // Finds other playing dates for the matches of a new season that can't have their round's.
 import time { Date }
-import ./league { Fixture }
+import ./league { Fixture, TeamId }
 import ./season { Season }
 
 // A match, with the date of its round if that has one.
@@ -58,11 +58,36 @@ fn try_booking(edit season: Season, fixture: Fixture, date: Date) -> Bool {
   true
 }
 
-// The playing dates on which neither team has a bye, nearest to the wish first.
+// The playing dates on which neither team has a bye. Those that make no long spell at home or away
+// come first, and among equals the nearest to the wish.
 fn candidate_dates(season: Season, wish: Wish) -> List<Date> {
   bye_dates =
     season.rounds.byes.filter(bye => wish.fixture.involves(bye.team)).filter_map(bye => bye.date)
   var dates = season.league.playing_dates.keys().filter(date => not bye_dates.has(date)).sorted()
   if wish.date is some(wanted) { dates.sort_by(date => time.days_between(wanted, date).abs()) }
+
+  (hosts, guests) = (venues_of(season, wish.fixture.home), venues_of(season, wish.fixture.away))
+  dates.sort_by_int(date => excess_spell(hosts, date, true) + excess_spell(guests, date, false))
   dates
+}
+
+// The date of each of a team's matches, in order, and whether it's at home.
+fn venues_of(season: Season, team: TeamId) -> List<(Date, Bool)> {
+  var venues = List<(Date, Bool)>()
+  for fixture, status in season.statuses {
+    if fixture.involves(team) and status is :booked(date) {
+      venues.push((date, fixture.home == team))
+    }
+  }
+
+  venues.sorted()
+}
+
+// How far past two in a row a team would be, with one more match on this date.
+fn excess_spell(venues: [(Date, Bool)], date: Date, is_home: Bool) -> Int {
+  var start = venues.partition_point(venue => venue.0 < date)
+  var end = start
+  while start > 0 and venues[start - 1].1 == is_home { start -= 1 }
+  while end < venues.size and venues[end].1 == is_home { end += 1 }
+  max(end - start + 1 - 2, 0)
 }

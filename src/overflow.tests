@@ -22,3 +22,14 @@ test "another match is moved to make room, unless it's a derby" {
   expect season.date_of(rival) == if is_derby { week(0) } else { week(1) }
   expect season.missing().has(fixture) == is_derby
 }
+
+test "a nearer date is passed over if it would make three in a row at home" {
+  league = numbered_league([4], weeks: 6)
+  var season = Season(league)
+  season.book(versus(league, "T0", "T2"), week(0))
+  season.book(versus(league, "T0", "T3"), week(1))
+  season.book(versus(league, "T2", "T0"), week(3))
+  fixture = versus(league, "T0", "T1")
+  place_all(edit season, [Wish { fixture, date: week(1) }])
+  expect season.date_of(fixture) == week(4)
+}
