@@ -13,3 +13,18 @@
 5. A new season has each derby on its day, or lists it as unresolved. It's never put on another day.
 6. A makeup date that's offered can really be booked, and no free one is left out.
 7. Postponing or rebooking one match never changes the date of another.
+
+## Other rules
+- Names ignore case and spacing. No two teams in the league may have the same name.
+- A division with fewer rounds than there are playing dates may skip dates. With too few dates, its last rounds get none, and their byes are shown with no date.
+- Removing a clash counts for more than shortening a spell. A bye doesn't end a spell.
+- Return matches are kept in the other half of the season where that costs little.
+- A match that can't have its round's date moves to another playing date, and keeps its round's number. Up to three others may move to make room.
+- A derby may be on a day that isn't a playing date. Of two derbies that clash, the first in the file wins.
+- A derby may be postponed and rebooked. It's then listed as unresolved until its `derby:` line is changed or removed.
+- For a match with no date, the report shows the first three playing dates on which both teams are free, and what's in the way.
+- `rebook` takes any free day, even one that isn't a playing or a spare date.
+- Postponing frees the teams and the ground for other makeups that day. If the ground is unfit, add a `closed:` line too.
+- Of two rows in the season file that clash, the earlier keeps the date. The later is listed as unresolved, and nothing new is booked over it until it's postponed or rebooked.
+- A match is at its home team's ground as the league file has it now, even if it has been played.
+- A season file that names an unknown team, or has a match twice, is refused. A match with no row is listed as missing, and byes that an edit has made unequal are listed too.
