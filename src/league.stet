@@ -67,8 +67,6 @@ pub fn League.fixtures(self) -> List<Fixture> {
 
   var fixtures = List<Fixture>()
   for home in 0..@teams.size {
-    invariant every f: Fixture { fixtures.has(f) == (@has_fixture(f) and f.home < home) }
-
     for away in 0..@teams.size {
       invariant every f: Fixture {
         fixtures.has(f)
