@@ -11,6 +11,13 @@ pub type Objection =
 
 // Postponing a match that's already postponed changes nothing.
 pub fn postpone(edit season: Season, fixture: Fixture) {
+  // Any match that has had a date can be postponed, and the date that it lost is kept.
+  claim match (old season).statuses.get(fixture) {
+    some(:booked(lost)) | some(:clashing(lost)) | some(:postponed(lost)) =>
+      succeeds and season.statuses.get(fixture) == :postponed(lost)
+    none => fails Objection.has_no_date and identical(season, old season)
+  }
+
   claim season.date_of(fixture) is none and season.differs_only_in(old season, fixture)
 
   status = season.statuses.get(fixture) else fail Objection.has_no_date
@@ -41,6 +48,8 @@ pub fn dates_for(season: Season, fixture: Fixture, today: Date) -> List<Date> {
         and (season.statuses.get(fixture) is not some(:postponed(lost)) or date > lost)
         and season.is_free(fixture, date))
   }
+
+  claim result.is_sorted()
 
   var dates = List<Date>()
   for date in season.league.playing_dates.union(season.league.spare_dates) {

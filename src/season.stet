@@ -73,7 +73,8 @@ pub spec fn Season.is_free(self, fixture: Fixture, date: Date) -> Bool {
 }
 
 pub fn Season.new(take league: League, take rounds: Rounds = Rounds {}) -> Season {
-  claim result.statuses.is_empty() and identical(result.league, old league)
+  claim result.statuses.is_empty()
+  claim identical(result.league, old league) and identical(result.rounds, old rounds)
 
   Season { league, rounds, statuses: Map() }
 }
@@ -142,8 +143,9 @@ pub fn Season.unbook(edit self, fixture: Fixture) {
   _ = @statuses.swap_remove(fixture)
 }
 
+// The league, the rounds, the byes and every other match are as they were.
 pub spec fn Season.differs_only_in(self, before: Season, fixture: Fixture) -> Bool {
-  identical(@league, before.league) and every other: Fixture {
+  identical(@league, before.league) and identical(@rounds, before.rounds) and every other: Fixture {
     other == fixture or @statuses.get(other) == before.statuses.get(other)
   }
 }
