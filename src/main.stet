@@ -12,6 +12,19 @@ import ./report
 import ./season { Season }
 import ./season_file
 
+// Whatever is printed or saved is a season of the league that was read from the league file.
+claim before report.whole_season(season, _) {
+  last league_file.parse returned league and identical(season.league, league)
+}
+
+claim before report.problem(season, _, _) {
+  last league_file.parse returned league and identical(season.league, league)
+}
+
+claim before season_file.encode(season) {
+  last league_file.parse returned league and identical(season.league, league)
+}
+
 // Builds a league's season of home and away matches, and finds makeup dates for postponed ones.
 data Options {
   today: Date?,  // take this as today's date, before which there are no makeups

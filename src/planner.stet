@@ -9,6 +9,9 @@ import ./timetable { Calendar, Timetable }
 
 // The same league and seed always give the same season.
 pub fn plan(league: League, seed: Int = 1) -> Season {
+  // So a Season's claims are about this league's grounds, closures and blocked dates.
+  claim identical(result.league, league)
+
   // A derby is on its day, or has no date.
   claim every derby, date in league.derbies {
     result.date_of(derby) == date or result.date_of(derby) is none
@@ -38,6 +41,8 @@ fn has_equal_byes(league: League, byes: [Bye]) -> Bool {
 }
 
 fn propose(league: League, seed: Int) -> Season {
+  claim identical(result.league, league)
+
   calendar = Calendar(league)
   derbies = playable_derbies(league)
   drawn = List.filled_by(league.divisions.size, id => Timetable(league, id, calendar))

@@ -62,6 +62,9 @@ fn row_of(season: Season, fixture: Fixture) -> Row {
 // The league may have changed since the file was written. A match that can no longer have its date
 // comes back as clashing, and one that has no row as missing.
 pub fn decode(league: League, text: Str) -> Season {
+  // So a Season's claims are about this league's grounds, closures and blocked dates.
+  claim if succeeds { identical(result.league, league) }
+
   rows = read_rows(league, text) catch csv.ParseError(e) {
     fail Mistake { line: e.line, message: "{e.kind.message()}" }
   }
