@@ -11,7 +11,8 @@ pub data Wish { fixture: Fixture, date: Date? }
 const moves_by_pass = [0, 1, 2, 3, 0]
 
 pub fn place_all(edit season: Season, wishes: [Wish]) {
-  claim identical(season.league, (old season).league)
+  proved require every wish in wishes { not season.league.derbies.has(wish.fixture) }
+  claim season.keeps_derbies_of(old season)
 
   for max_moves in moves_by_pass {
     // Matches that couldn't be moved. They aren't tried again until something has changed.
@@ -25,7 +26,8 @@ pub fn place_all(edit season: Season, wishes: [Wish]) {
 
 // If this returns false, every match has the date that it had before.
 fn place(edit season: Season, wish: Wish, max_moves: Int, edit tried: Set<Fixture>) -> Bool {
-  claim identical(season.league, (old season).league)
+  proved require not season.league.derbies.has(wish.fixture)
+  claim season.keeps_derbies_of(old season)
 
   tried.add(wish.fixture)
   dates = candidate_dates(season, wish)

@@ -4,7 +4,7 @@ import ./arrange { arrange }
 import ./league { Fixture, League }
 import ./overflow { Wish }
 import ./scoring { Scorer }
-import ./season { Bye, Rounds, Season }
+import ./season { Bye, Rounds, Season, are_apart, is_allowed }
 import ./timetable { Calendar, Timetable }
 
 // The same league and seed always give the same season.
@@ -17,6 +17,9 @@ pub fn plan(league: League, seed: Int = 1) -> Season {
     result.date_of(derby) == date or result.date_of(derby) is none
   }
 
+  // It has its day unless that's blocked, its ground is closed, or an earlier derby is in the way.
+  claim every at in 0..league.derbies.size { is_derby_settled(result, at) }
+
   // Everyone in an odd division has two byes, and nobody in an even one has any.
   claim every id, team in league.teams {
     result.rounds.byes.count(bye => bye.team == id)
@@ -24,13 +27,20 @@ pub fn plan(league: League, seed: Int = 1) -> Season {
   }
 
   season = propose(league, seed)
-  if not keeps_derby_days(league, season) { panic("the planner moved a derby") }
   if not has_equal_byes(league, season.rounds.byes) { panic("the planner gave unequal byes") }
   season
 }
 
-fn keeps_derby_days(league: League, season: Season) -> Bool {
-  every derby, date in league.derbies { (season.date_of(derby) else date) == date }
+// Whether the league file's derby at this position has its day if it can, and no date if it can't.
+spec fn is_derby_settled(season: Season, at: Int) -> Bool {
+  derbies = season.league.derbies.entry_list()
+  derby = derbies.get(at) else return false
+  can_be_played = is_allowed(season.league, derby.key, derby.value) and every before in 0..at {
+    season.date_of(derbies[before].key) != derby.value
+      or are_apart(season.league, derby.key, derbies[before].key)
+  }
+
+  season.date_of(derby.key) == if can_be_played { some(derby.value) } else { none }
 }
 
 fn has_equal_byes(league: League, byes: [Bye]) -> Bool {
@@ -42,6 +52,7 @@ fn has_equal_byes(league: League, byes: [Bye]) -> Bool {
 
 fn propose(league: League, seed: Int) -> Season {
   claim identical(result.league, league)
+  claim every at in 0..league.derbies.size { is_derby_settled(result, at) }
 
   calendar = Calendar(league)
   derbies = playable_derbies(league)
@@ -50,13 +61,12 @@ fn propose(league: League, seed: Int) -> Season {
   (rounds, wishes) = read_off(timetables, calendar)
 
   // A derby that's refused stays without a date. Any other match gets a second chance.
-  var season = Season(league, rounds)
-  for derby, date in league.derbies {
-    season.book(derby, date) catch _ {}
-  }
-
+  var season = with_derbies(league, rounds)
+  spec settled = season
   others = wishes.filter(wish => not league.derbies.has(wish.fixture))
   for wish in others {
+    invariant season.keeps_derbies_of(settled)
+
     if wish.date is some(date) {
       season.book(wish.fixture, date) catch _ {}
     }
@@ -66,14 +76,32 @@ fn propose(league: League, seed: Int) -> Season {
   season
 }
 
-// The derbies that can have their days. Of two that clash, the one that was entered first wins.
-fn playable_derbies(league: League) -> Map<Fixture, Date> {
-  var trial = Season(league), playable = Map<Fixture, Date>()
-  for derby, date in league.derbies {
-    trial.book(derby, date) catch _ { continue }
-    playable[derby] = date
+// A season with only its derbies. Of two that clash, the one that was entered first wins.
+fn with_derbies(league: League, take rounds: Rounds) -> Season {
+  claim identical(result.league, league) and identical(result.rounds, old rounds)
+  claim every at in 0..league.derbies.size { is_derby_settled(result, at) }
+  claim every fixture, _ in result.statuses { league.derbies.has(fixture) }
+
+  var season = Season(league, rounds)
+  derbies = league.derbies.entry_list()
+  for at, derby in derbies {
+    invariant identical(season.league, league) and identical(season.rounds, old rounds)
+    invariant every done in 0..at { is_derby_settled(season, done) }
+    invariant every fixture, status in season.statuses {
+      status is :booked(_) and any done in 0..at { derbies[done].key == fixture }
+    }
+
+    season.book(derby.key, derby.value) catch _ {}
   }
 
+  season
+}
+
+// The derbies that can have their days.
+fn playable_derbies(league: League) -> Map<Fixture, Date> {
+  trial = with_derbies(league, Rounds {})
+  var playable = copy league.derbies
+  playable.retain((derby, _) => trial.date_of(derby) is not none)
   playable
 }
 

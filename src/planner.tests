@@ -19,12 +19,21 @@ test "of two derbies that clash, the first is booked and the second gets no date
   expect season.missing().has(versus(league, "Ash II", "Elm"))
 }
 
-test "the final checks refuse a moved derby and a lost bye" {
-  league = small_league(below: "derby: Ash v Birch on {week(2)}")
-  var season = Season(league)
-  season.book(versus(league, "Ash", "Birch"), week(3))
-  expect not keeps_derby_days(league, season)
+test "a derby that can't be played gets no date, and leaves its day to a later one" {
+  league = small_league(
+    "blocked: {week(1)}",
+    """
+      closed: Seaside on {week(2)}
+      derby: Deal v Ash on {week(2)}
+      derby: Ash v Birch on {week(2)}
+      derby: Cedar v Birch on {week(1)}
+      """,
+  )
+  season = plan(league)
+  expect league.derbies.keys().map(derby => season.date_of(derby)) == [none, week(2), none]
+}
 
+test "the final check refuses a lost bye" {
   odd = numbered_league([3], weeks: 6)
   expect not has_equal_byes(odd, plan(odd).rounds.byes[1..])
 }

@@ -43,7 +43,7 @@ pub type Season {
   }
 
 // Whether two matches have four different teams and two different grounds.
-spec fn are_apart(league: League, a: Fixture, b: Fixture) -> Bool {
+pub spec fn are_apart(league: League, a: Fixture, b: Fixture) -> Bool {
   a.home != b.home
     and a.home != b.away
     and a.away != b.home
@@ -51,7 +51,7 @@ spec fn are_apart(league: League, a: Fixture, b: Fixture) -> Bool {
     and league.teams.get(a.home)?.ground != league.teams.get(b.home)?.ground
 }
 
-spec fn is_allowed(league: League, fixture: Fixture, date: Date) -> Bool {
+pub spec fn is_allowed(league: League, fixture: Fixture, date: Date) -> Bool {
   is_pairing(league, fixture)
     and not league.blocked_dates.has(date)
     and not league.closures.has((league.teams[fixture.home].ground, date))
@@ -148,6 +148,13 @@ pub spec fn Season.differs_only_in(self, before: Season, fixture: Fixture) -> Bo
   identical(@league, before.league) and identical(@rounds, before.rounds) and every other: Fixture {
     other == fixture or @statuses.get(other) == before.statuses.get(other)
   }
+}
+
+// The league, the rounds, the byes and every derby are as they were.
+pub spec fn Season.keeps_derbies_of(self, before: Season) -> Bool {
+  identical(@league, before.league)
+    and identical(@rounds, before.rounds)
+    and every derby, _ in @league.derbies { @statuses.get(derby) == before.statuses.get(derby) }
 }
 
 // The matches that aren't booked.
