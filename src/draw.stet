@@ -2,6 +2,7 @@
 //
 // Teams sit in seats that are numbered from 0. An odd division has one more seat, which is empty,
 // and the team that meets that seat has a bye.
+part proofs/draw
 
 pub type Seat = Size
 pub type Round = Size  // These count from 0.
@@ -13,26 +14,66 @@ pub type Draw {
   pub readonly team_count: Size,
   pub readonly games: List<List<Game>>,  // By seat, and then by round.
 }
+  claim @team_count >= 2 and @games.size == @team_count + @team_count % 2
+  claim is_round_robin(@games)
+
+// A seat has as many rounds as there are games that it could have, and no game twice. So it meets
+// each other seat once at each home.
+pub spec fn is_round_robin(games: [List<Game>]) -> Bool {
+  has_all_rounds(games) and opponents_agree(games) and every row in games { has_no_repeat(row) }
+}
+
+pub spec fn has_all_rounds(games: [List<Game>]) -> Bool {
+  every row in games { row.size == 2 * (games.size - 1) }
+}
+
+pub spec fn opponents_agree(games: [List<Game>]) -> Bool {
+  every seat, row in games {
+    every round in 0..row.size { opponent_agrees(games, seat, round) }
+  }
+}
+
+// The seat's opponent is another seat, which has the same match in that round from the other side.
+pub spec fn opponent_agrees(games: [List<Game>], seat: Int, round: Int) -> Bool {
+  games.get(seat) is some(row)
+    and row.get(round) is some(game)
+    and game.opponent != seat
+    and games.get(game.opponent) is some(their_row)
+    and their_row.get(round) is some(theirs)
+    and theirs.opponent == seat
+    and theirs.is_home != game.is_home
+}
+
+pub spec fn has_no_repeat(row: [Game]) -> Bool { row.all_distinct(game => game) }
 
 // The circle method, in which home and away alternate as well as they can.
 pub fn Draw.new(team_count: Size) -> Draw {
   require team_count >= 2
+  claim result.team_count == team_count
 
   seat_count = team_count.round_up(2)
-  games = List.filled_by(seat_count, seat => {
-    first_half = List.filled_by(seat_count - 1, round => circle_game(seat_count, seat, round))
-    returns = first_half.map(game => Game { ..game, is_home: not game.is_home })
-
-    // The opening round's returns come last. In their own order, they would give some teams three
-    // in a row at home or away around the middle of the season.
-    first_half + returns[1..] + returns[..1]
-  })
-
+  games = List.filled_by(seat_count, seat => circle_row(seat_count, seat))
+  proof circle_is_round_robin(games)
   Draw { team_count, games }
+}
+
+fn circle_row(seat_count: Int, seat: Seat) -> List<Game> {
+  claim if seat < seat_count { is_circle_row(result, seat_count, seat) }
+
+  first_half = List.filled_by(seat_count - 1, round => circle_game(seat_count, seat, round))
+  returns = first_half.map(game => Game { ..game, is_home: not game.is_home })
+
+  // The opening round's returns come last. In their own order, they would give some teams three
+  // in a row at home or away around the middle of the season.
+  first_half + returns[1..] + returns[..1]
 }
 
 // The last seat is the hub, and the others turn around it by one place each round.
 fn circle_game(seat_count: Int, seat: Seat, round: Round) -> Game {
+  claim if seat < seat_count and round < seat_count - 1 {
+    is_circle_game(result, seat_count, seat, round)
+  }
+
   hub = seat_count - 1
   if seat == hub { return Game { opponent: round, is_home: round % 2 == 0 } }
   if seat == round { return Game { opponent: hub, is_home: round % 2 == 1 } }
@@ -50,39 +91,90 @@ pub fn Draw.is_bye(self, game: Game) -> Bool { game.opponent == @team_count }
 
 // The two teams take each other's places in every round.
 pub fn Draw.swap_teams(edit self, a: Seat, b: Seat) {
+  claim @team_count == old @team_count
+
   @games.swap(a, b)
-  for edit row in @games {
-    for edit game in row {
-      if game.opponent == a { game.opponent = b } else if game.opponent == b { game.opponent = a }
-    }
+  for edit row in @games { relabel(edit row, a, b) }
+  proof swapping_teams_keeps_round_robin(old @games, @games, a, b)
+}
+
+fn relabel(edit row: [Game], a: Seat, b: Seat) {
+  claim is_relabeled(old row, row, a, b)
+
+  for edit game in row {
+    if game.opponent == a { game.opponent = b } else if game.opponent == b { game.opponent = a }
   }
 }
 
 // The two teams' matches are played in the other order.
 pub fn Draw.swap_venues(edit self, a: Seat, b: Seat) {
-  for (seat, opponent) in [(a, b), (b, a)] {
-    for edit game in @games[seat] {
-      if game.opponent == opponent { game.is_home = not game.is_home }
-    }
+  claim @team_count == old @team_count
+
+  reverse_venues(edit @games[a], b)
+  reverse_venues(edit @games[b], a)
+  proof swapping_venues_keeps_round_robin(old @games, @games, a, b)
+}
+
+fn reverse_venues(edit row: [Game], opponent: Seat) {
+  claim has_venues_reversed(old row, row, opponent)
+
+  for edit game in row {
+    if game.opponent == opponent { game.is_home = not game.is_home }
   }
 }
 
 // Two whole rounds change places.
 pub fn Draw.swap_rounds(edit self, first: Round, second: Round) {
+  claim @team_count == old @team_count
+
   for edit row in @games { row.swap(first, second) }
 }
 
 // One team's games in two rounds change places. So its opponents' games have to as well, and
 // theirs, until the chain comes back to that team. Returns the teams in the chain.
 pub fn Draw.swap_games(edit self, start: Seat, first: Round, second: Round) -> List<Seat> {
-  var chain = List<Seat>(), seat = start
-  loop {
-    opponent = @games[seat][first].opponent
-    chain.extend([seat, opponent])
-    seat = @games[opponent][second].opponent
-    if seat == start { break }
+  claim @team_count == old @team_count
+
+  chain = chain_from(@games, start, first, second)
+  for at, linked in chain {
+    invariant has_games_swapped(old @games, @games, chain[..at], first, second)
+
+    @games[linked].swap(first, second)
   }
 
-  for linked in chain { @games[linked].swap(first, second) }
+  proof swapping_games_keeps_round_robin(old @games, @games, chain, first, second)
   chain.filter(linked => linked < @team_count)
+}
+
+// No seat is here twice, or the two swaps of its games would cancel out.
+fn chain_from(games: [List<Game>], start: Seat, first: Round, second: Round) -> List<Seat> {
+  proved require opponents_agree(games)
+  claim result.all_distinct(seat => seat)
+  claim is_closed(games, result, first) and is_closed(games, result, second)
+
+  var chain = List<Seat>(), seat = start
+  loop {
+    invariant chain.all_distinct(linked => linked) and not chain.has(seat)
+    invariant is_closed(games, chain, first)
+    invariant if chain.is_empty() {
+      seat == start
+    } else {
+      chain.has(start)
+        and chain.has(opponent_in(games, seat, second))
+        and opponent_in(games, seat, second) != start
+    }
+
+    invariant every linked in chain {
+      linked == start
+        or opponent_in(games, linked, second) == seat
+        or chain.has(opponent_in(games, linked, second))
+    }
+
+    opponent = games[seat][first].opponent
+    prove opponent_agrees(games, seat, first)
+    chain.extend([seat, opponent])
+    seat = games[opponent][second].opponent
+    prove opponent_agrees(games, opponent, second)
+    if seat == start { return chain }
+  }
 }
