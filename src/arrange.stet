@@ -37,6 +37,8 @@ pub fn arrange(
   calendar: Calendar,
   seed: Int,
 ) -> List<Timetable> {
+  claim have_same_teams(result, timetables)
+
   var start = Search { timetables, scorer }
   for timetable in timetables { start.scorer.update(timetable, all_seats(timetable)) }
 
@@ -47,7 +49,13 @@ pub fn arrange(
   winner.best.timetables
 }
 
+pub spec fn have_same_teams(a: [Timetable], b: [Timetable]) -> Bool {
+  a.size == b.size and every division, timetable in a { timetable.has_teams_of(b[division]) }
+}
+
 fn Attempt.run(edit self, calendar: Calendar) {
+  claim have_same_teams(@best.timetables, old @best.timetables)
+
   for stage in Stage.all {
     var search = copy @best
     search.anneal(stage, calendar, edit @rng)
@@ -56,6 +64,8 @@ fn Attempt.run(edit self, calendar: Calendar) {
 }
 
 fn Search.anneal(edit self, stage: Stage, calendar: Calendar, edit rng: Rng) {
+  claim have_same_teams(@timetables, old @timetables)
+
   for sweep in 0..stage.sweeps {
     progress = F64(sweep) / F64(stage.sweeps)
     heat = glide(stage.heat, progress)
@@ -108,6 +118,8 @@ fn two_below(limit: Size, edit rng: Rng) -> (Size, Size) {
 
 // Returns the seats whose games have changed.
 fn apply(edit timetable: Timetable, move: Move) -> List<Seat> {
+  claim timetable.has_teams_of(old timetable)
+
   match move {
     :swap_venues(a, b) => {
       timetable.draw.swap_venues(a, b)

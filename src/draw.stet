@@ -87,6 +87,27 @@ pub fn Draw.round_count(self) -> Size { @games[0].size }
 
 pub fn Draw.is_bye(self, game: Game) -> Bool { game.opponent == @team_count }
 
+pub proof fn has_every_game(draw: Draw, seat: Seat) {
+  require seat < draw.games.size
+  claim every game: Game {
+    if game.opponent < draw.games.size and game.opponent != seat { draw.games[seat].has(game) }
+  }
+
+  row_has_every_game(draw.games, seat)
+}
+
+// In an odd division, a team meets the empty seat once at each home.
+pub proof fn has_equal_byes(draw: Draw, seat: Seat) {
+  require seat < draw.team_count
+  claim draw.games[seat].count(game => game.opponent == draw.team_count)
+    == 2 * (draw.team_count % 2)
+
+  spec row = draw.games[seat]
+  prove every round in 0..row.size { opponent_agrees(draw.games, seat, round) }
+  has_every_game(draw, seat)
+  count_meetings(row, draw.team_count)
+}
+
 // Each change below leaves a full round robin, and is undone by making it again.
 
 // The two teams take each other's places in every round.

@@ -45,12 +45,20 @@ pub fn League.find_ground(self, name: Str) -> GroundId? {
 }
 
 pub fn League.teams_in(self, division: DivisionId) -> List<TeamId> {
+  claim every id: TeamId { result.has(id) == (@teams.get(id)?.division == division) }
+  claim result.all_distinct(id => id)
+  claim result.size == @teams.count(team => team.division == division)
+
   var members = List<TeamId>()
   for id, team in @teams {
     if team.division == division { members.push(id) }
   }
 
   members
+}
+
+pub spec fn League.has_every_division(self) -> Bool {
+  every team in @teams { team.division < @divisions.size }
 }
 
 // Whether these are two different teams of one division.

@@ -11,6 +11,8 @@ type BadLine { message: Text }
 type Keyword = dates | spare | blocked | division | team | closed | derby
 
 pub fn parse(text: Str) -> League {
+  claim if succeeds { result.has_every_division() }
+
   var league = League {}
   for index, raw_line in text.trim_prefix("\u{feff}").lines() {
     line = unicode.trim(raw_line)
@@ -35,6 +37,8 @@ fn what_is_lacking(league: League) -> Text? {
 }
 
 fn add_line(edit league: League, line: Str) {
+  claim if (old league).has_every_division() { league.has_every_division() }
+
   if line.chars.any(c => c.is_unsafe_to_print()) {
     fail BadLine { message: "the line has a control character in it" }
   }

@@ -105,6 +105,8 @@ fn local_date() -> Date {
 }
 
 fn make(league: League, options: Make) -> Season {
+  proved require league.has_every_division()
+
   season = planner.plan(league, options.seed)
   if options.save is some(file) {
     io.save_new(file.path(), season_file.encode(season)) catch io.Error { reason: :exists, .. } {

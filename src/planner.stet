@@ -1,14 +1,17 @@
 // Builds a new season.
 import time { Date }
 import ./arrange { arrange }
+import ./draw { Round }
 import ./league { Fixture, League }
 import ./overflow { Wish }
 import ./scoring { Scorer }
-import ./season { Bye, Rounds, Season, are_apart, is_allowed }
+import ./season { Rounds, Season, are_apart, have_four_teams, is_allowed }
 import ./timetable { Calendar, Timetable }
 
 // The same league and seed always give the same season.
 pub fn plan(league: League, seed: Int = 1) -> Season {
+  proved require league.has_every_division()
+
   // So a Season's claims are about this league's grounds, closures and blocked dates.
   claim identical(result.league, league)
 
@@ -20,45 +23,14 @@ pub fn plan(league: League, seed: Int = 1) -> Season {
   // It has its day unless that's blocked, its ground is closed, or an earlier derby is in the way.
   claim every at in 0..league.derbies.size { is_derby_settled(result, at) }
 
-  // Everyone in an odd division has two byes, and nobody in an even one has any.
-  claim every id, team in league.teams {
-    result.rounds.byes.count(bye => bye.team == id)
-      == 2 * (league.teams.count(other => other.division == team.division) % 2)
-  }
-
-  season = propose(league, seed)
-  if not has_equal_byes(league, season.rounds.byes) { panic("the planner gave unequal byes") }
-  season
-}
-
-// Whether the league file's derby at this position has its day if it can, and no date if it can't.
-spec fn is_derby_settled(season: Season, at: Int) -> Bool {
-  derbies = season.league.derbies.entry_list()
-  derby = derbies.get(at) else return false
-  can_be_played = is_allowed(season.league, derby.key, derby.value) and every before in 0..at {
-    season.date_of(derbies[before].key) != derby.value
-      or are_apart(season.league, derby.key, derbies[before].key)
-  }
-
-  season.date_of(derby.key) == if can_be_played { some(derby.value) } else { none }
-}
-
-fn has_equal_byes(league: League, byes: [Bye]) -> Bool {
-  every id, team in league.teams {
-    byes.count(bye => bye.team == id)
-      == if league.teams.count(other => other.division == team.division) % 2 == 1 { 2 } else { 0 }
-  }
-}
-
-fn propose(league: League, seed: Int) -> Season {
-  claim identical(result.league, league)
-  claim every at in 0..league.derbies.size { is_derby_settled(result, at) }
+  claim has_equal_byes(league, result.rounds)
+  claim has_one_game_a_round(league, result.rounds)
 
   calendar = Calendar(league)
   derbies = playable_derbies(league)
   drawn = List.filled_by(league.divisions.size, id => Timetable(league, id, calendar))
   timetables = arrange(drawn, Scorer(league, derbies, calendar), calendar, seed)
-  (rounds, wishes) = read_off(timetables, calendar)
+  (rounds, wishes) = read_off(league, timetables, calendar)
 
   // A derby that's refused stays without a date. Any other match gets a second chance.
   var season = with_derbies(league, rounds)
@@ -74,6 +46,45 @@ fn propose(league: League, seed: Int) -> Season {
 
   overflow.place_all(edit season, others)
   season
+}
+
+// Whether the league file's derby at this position has its day if it can, and no date if it can't.
+spec fn is_derby_settled(season: Season, at: Int) -> Bool {
+  derbies = season.league.derbies.entry_list()
+  derby = derbies.get(at) else return false
+  can_be_played = is_allowed(season.league, derby.key, derby.value) and every before in 0..at {
+    season.date_of(derbies[before].key) != derby.value
+      or are_apart(season.league, derby.key, derbies[before].key)
+  }
+
+  season.date_of(derby.key) == if can_be_played { some(derby.value) } else { none }
+}
+
+// Everyone in an odd division has two byes, and nobody in an even one has any.
+spec fn has_equal_byes(league: League, rounds: Rounds) -> Bool {
+  every id, team in league.teams {
+    rounds.byes.count(bye => bye.team == id) == byes_due(league, team.division)
+  }
+}
+
+spec fn byes_due(league: League, division: Int) -> Int {
+  2 * (league.teams.count(team => team.division == division) % 2)
+}
+
+// Every match is in a round, and no team has two matches, two byes, or one of each in any round.
+spec fn has_one_game_a_round(league: League, rounds: Rounds) -> Bool {
+  (every fixture: Fixture {
+    rounds.by_fixture.has(fixture) == league.has_fixture(fixture)
+  })
+    and rounds.byes.all_distinct(bye => (bye.team, bye.round))
+    and every fixture, round in rounds.by_fixture {
+      (every bye in rounds.byes {
+        bye.round != round or (bye.team != fixture.home and bye.team != fixture.away)
+      })
+        and every other, other_round in rounds.by_fixture {
+          other == fixture or other_round != round or have_four_teams(fixture, other)
+        }
+    }
 }
 
 // A season with only its derbies. Of two that clash, the one that was entered first wins.
@@ -105,23 +116,76 @@ fn playable_derbies(league: League) -> Map<Fixture, Date> {
   playable
 }
 
-fn read_off(timetables: [Timetable], calendar: Calendar) -> (Rounds, List<Wish>) {
+fn read_off(league: League, timetables: [Timetable], calendar: Calendar) -> (Rounds, List<Wish>) {
+  proved require every division, timetable in timetables { timetable.is_for(league, division) }
+  proved require every team in league.teams { team.division < timetables.size }
+  claim has_equal_byes(league, result.0) and has_one_game_a_round(league, result.0)
+
   var rounds = Rounds {}, wishes = List<Wish>()
-  for timetable in timetables {
-    for round in 0..timetable.draw.round_count() {
-      date = timetable.date_of(round, calendar)
-      for seat, team in timetable.teams {
-        game = timetable.draw.games[seat][round]
-        if timetable.draw.is_bye(game) {
-          rounds.byes.push(Bye { team, round, date })
-        } else if game.is_home {
-          fixture = Fixture { home: team, away: timetable.teams[game.opponent] }
-          rounds.by_fixture[fixture] = round
-          wishes.push(Wish { fixture, date })
-        }
-      }
+  for division, timetable in timetables {
+    invariant follows(league, rounds, timetables[..division])
+    invariant rounds.byes.all_distinct(bye => (bye.team, bye.round))
+    invariant every id, team in league.teams {
+      rounds.byes.count(bye => bye.team == id)
+        == if team.division < division { byes_due(league, team.division) } else { 0 }
     }
+
+    invariant every fixture: Fixture {
+      rounds.by_fixture.has(fixture)
+        == (league.has_fixture(fixture) and league.teams[fixture.home].division < division)
+    }
+
+    byes = timetable.byes(calendar)
+    prove every bye in byes { league.teams.get(bye.team)?.division == division }
+    prove every id, team in league.teams {
+      byes.count(bye => bye.team == id)
+        == if team.division == division { byes_due(league, division) } else { 0 }
+    }
+
+    rounds.byes.append(byes)
+    add_matches(edit rounds.by_fixture, edit wishes, timetable, calendar)
   }
 
   (rounds, wishes)
+}
+
+fn add_matches(
+  edit rounds: Map<Fixture, Round>,
+  edit wishes: List<Wish>,
+  timetable: Timetable,
+  calendar: Calendar,
+) {
+  proved require timetable.is_seated()
+  claim every fixture, round in rounds {
+    (old rounds).get(fixture) == round or timetable.has_match(fixture, round)
+  }
+
+  claim every fixture: Fixture {
+    rounds.has(fixture) == ((old rounds).has(fixture) or timetable.has_pair(fixture))
+  }
+
+  matches = timetable.matches()
+  for at, (fixture, round) in matches {
+    invariant every f, r in rounds { (old rounds).get(f) == r or timetable.has_match(f, r) }
+    invariant every f: Fixture {
+      rounds.has(f) == ((old rounds).has(f) or any done in matches[..at] { done.0 == f })
+    }
+
+    rounds[fixture] = round
+    wishes.push(Wish { fixture, date: timetable.date_of(round, calendar) })
+  }
+}
+
+// Each match and each bye is in the round that its division's timetable has it in.
+spec fn follows(league: League, rounds: Rounds, timetables: [Timetable]) -> Bool {
+  (every fixture, round in rounds.by_fixture {
+    league.teams.get(fixture.home) is some(team)
+      and timetables.get(team.division) is some(timetable)
+      and timetable.has_match(fixture, round)
+  })
+    and every bye in rounds.byes {
+      league.teams.get(bye.team) is some(team)
+        and timetables.get(team.division) is some(timetable)
+        and timetable.has_bye(bye.team, bye.round)
+    }
 }

@@ -33,11 +33,6 @@ test "a derby that can't be played gets no date, and leaves its day to a later o
   expect league.derbies.keys().map(derby => season.date_of(derby)) == [none, week(2), none]
 }
 
-test "the final check refuses a lost bye" {
-  odd = numbered_league([3], weeks: 6)
-  expect not has_equal_byes(odd, plan(odd).rounds.byes[1..])
-}
-
 test "in any league, each round gives a team one match or a bye, on playing dates" (
   sketch: Sketch,
 ) {

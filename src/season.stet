@@ -44,11 +44,11 @@ pub type Season {
 
 // Whether two matches have four different teams and two different grounds.
 pub spec fn are_apart(league: League, a: Fixture, b: Fixture) -> Bool {
-  a.home != b.home
-    and a.home != b.away
-    and a.away != b.home
-    and a.away != b.away
-    and league.teams.get(a.home)?.ground != league.teams.get(b.home)?.ground
+  have_four_teams(a, b) and league.teams.get(a.home)?.ground != league.teams.get(b.home)?.ground
+}
+
+pub spec fn have_four_teams(a: Fixture, b: Fixture) -> Bool {
+  a.home != b.home and a.home != b.away and a.away != b.home and a.away != b.away
 }
 
 pub spec fn is_allowed(league: League, fixture: Fixture, date: Date) -> Bool {

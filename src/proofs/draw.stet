@@ -48,6 +48,36 @@ proof fn circle_is_round_robin(games: [List<Game>]) {
   prove every row in games { has_no_repeat(row) }
 }
 
+// Numbers the games that a seat could have, from 0 and with no gaps.
+spec fn game_number(game: Game, seat: Int) -> Int {
+  2 * (game.opponent - Int(game.opponent > seat)) + Int(game.is_home)
+}
+
+proof fn row_has_every_game(games: [List<Game>], seat: Seat) {
+  require is_round_robin(games), seat < games.size
+  claim every game: Game {
+    if game.opponent < games.size and game.opponent != seat { games[seat].has(game) }
+  }
+
+  spec row = games[seat]
+  prove every round in 0..row.size { opponent_agrees(games, seat, round) }
+  pigeonhole_in_range(row, game => game_number(game, seat), 0, row.size)
+  prove every game: Game {
+    if game.opponent < games.size and game.opponent != seat {
+      0 <= game_number(game, seat) < row.size
+        and (any other in row { game_number(other, seat) == game_number(game, seat) })
+        and row.has(game)
+    }
+  }
+}
+
+proof fn count_meetings(row: [Game], opponent: Seat) {
+  require has_no_repeat(row)
+  claim row.count(game => game.opponent == opponent)
+    == Int(row.has(Game { opponent, is_home: true }))
+      + Int(row.has(Game { opponent, is_home: false }))
+}
+
 spec fn is_relabeled(before: [Game], after: [Game], a: Seat, b: Seat) -> Bool {
   after.size == before.size and every round, game in after {
     game.opponent == exchanged(before[round].opponent, a, b)
