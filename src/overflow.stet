@@ -13,6 +13,7 @@ const moves_by_pass = [0, 1, 2, 3, 0]
 pub fn place_all(edit season: Season, wishes: [Wish]) {
   proved require every wish in wishes { not season.league.derbies.has(wish.fixture) }
   claim season.keeps_derbies_of(old season)
+  claim if (old season).keeps_days_off() { season.keeps_days_off() }
 
   for max_moves in moves_by_pass {
     // Matches that couldn't be moved. They aren't tried again until something has changed.
@@ -28,6 +29,7 @@ pub fn place_all(edit season: Season, wishes: [Wish]) {
 fn place(edit season: Season, wish: Wish, max_moves: Int, edit tried: Set<Fixture>) -> Bool {
   proved require not season.league.derbies.has(wish.fixture)
   claim season.keeps_derbies_of(old season)
+  claim if (old season).keeps_days_off() { season.keeps_days_off() }
 
   tried.add(wish.fixture)
   dates = candidate_dates(season, wish)
@@ -67,6 +69,8 @@ fn try_booking(edit season: Season, fixture: Fixture, date: Date) -> Bool {
 // The playing dates on which neither team has a bye. Those that make no long spell at home or away
 // come first, and among equals the nearest to the wish.
 fn candidate_dates(season: Season, wish: Wish) -> List<Date> {
+  claim every date in result { not season.rounds.has_bye_on(date, wish.fixture) }
+
   bye_dates =
     season.rounds.byes.filter(bye => wish.fixture.involves(bye.team)).filter_map(bye => bye.date)
   var dates = season.league.playing_dates.keys().filter(date => not bye_dates.has(date)).sorted()

@@ -25,21 +25,23 @@ pub fn plan(league: League, seed: Int = 1) -> Season {
 
   claim has_equal_byes(league, result.rounds)
   claim has_one_game_a_round(league, result.rounds)
-
-  calendar = Calendar(league)
-  derbies = playable_derbies(league)
-  drawn = List.filled_by(league.divisions.size, id => Timetable(league, id, calendar))
-  timetables = arrange(drawn, Scorer(league, derbies, calendar), calendar, seed)
-  (rounds, wishes) = read_off(league, timetables, calendar)
+  claim result.keeps_days_off()
 
   // A derby that's refused stays without a date. Any other match gets a second chance.
-  var season = with_derbies(league, rounds)
+  var season = with_derbies(league)
+  calendar = Calendar(league)
+  derbies = playable_derbies(season)
+  drawn = List.filled_by(league.divisions.size, id => Timetable(league, id, calendar))
+  timetables = arrange(drawn, Scorer(league, derbies, calendar), calendar, seed)
+  (rounds, wishes) = read_off(league, timetables, calendar, season)
+  season.set_rounds(rounds)
+
   spec settled = season
   others = wishes.filter(wish => not league.derbies.has(wish.fixture))
   for wish in others {
-    invariant season.keeps_derbies_of(settled)
+    invariant season.keeps_derbies_of(settled) and season.keeps_days_off()
 
-    if wish.date is some(date) {
+    if wish.date is some(date) and not season.rounds.has_bye_on(date, wish.fixture) {
       season.book(wish.fixture, date) catch _ {}
     }
   }
@@ -88,15 +90,14 @@ spec fn has_one_game_a_round(league: League, rounds: Rounds) -> Bool {
 }
 
 // A season with only its derbies. Of two that clash, the one that was entered first wins.
-fn with_derbies(league: League, take rounds: Rounds) -> Season {
-  claim identical(result.league, league) and identical(result.rounds, old rounds)
+fn with_derbies(league: League) -> Season {
+  claim identical(result.league, league)
   claim every at in 0..league.derbies.size { is_derby_settled(result, at) }
-  claim every fixture, _ in result.statuses { league.derbies.has(fixture) }
 
-  var season = Season(league, rounds)
+  var season = Season(league)
   derbies = league.derbies.entry_list()
   for at, derby in derbies {
-    invariant identical(season.league, league) and identical(season.rounds, old rounds)
+    invariant identical(season.league, league)
     invariant every done in 0..at { is_derby_settled(season, done) }
     invariant every fixture, status in season.statuses {
       status is :booked(_) and any done in 0..at { derbies[done].key == fixture }
@@ -108,22 +109,28 @@ fn with_derbies(league: League, take rounds: Rounds) -> Season {
   season
 }
 
-// The derbies that can have their days.
-fn playable_derbies(league: League) -> Map<Fixture, Date> {
-  trial = with_derbies(league, Rounds {})
-  var playable = copy league.derbies
-  playable.retain((derby, _) => trial.date_of(derby) is not none)
+// The derbies that have their days.
+fn playable_derbies(season: Season) -> Map<Fixture, Date> {
+  var playable = copy season.league.derbies
+  playable.retain((derby, _) => season.date_of(derby) is not none)
   playable
 }
 
-fn read_off(league: League, timetables: [Timetable], calendar: Calendar) -> (Rounds, List<Wish>) {
+fn read_off(
+  league: League,
+  timetables: [Timetable],
+  calendar: Calendar,
+  booked: Season,
+) -> (Rounds, List<Wish>) {
   proved require every division, timetable in timetables { timetable.is_for(league, division) }
   proved require every team in league.teams { team.division < timetables.size }
   claim has_equal_byes(league, result.0) and has_one_game_a_round(league, result.0)
+  claim every bye in result.0.byes { booked.is_day_off(bye) }
 
   var rounds = Rounds {}, wishes = List<Wish>()
   for division, timetable in timetables {
     invariant follows(league, rounds, timetables[..division])
+    invariant every bye in rounds.byes { booked.is_day_off(bye) }
     invariant rounds.byes.all_distinct(bye => (bye.team, bye.round))
     invariant every id, team in league.teams {
       rounds.byes.count(bye => bye.team == id)
@@ -135,7 +142,7 @@ fn read_off(league: League, timetables: [Timetable], calendar: Calendar) -> (Rou
         == (league.has_fixture(fixture) and league.teams[fixture.home].division < division)
     }
 
-    byes = timetable.byes(calendar)
+    byes = timetable.byes(calendar, booked)
     prove every bye in byes { league.teams.get(bye.team)?.division == division }
     prove every id, team in league.teams {
       byes.count(bye => bye.team == id)

@@ -112,13 +112,27 @@ test "a bye is a day off, and no match is left out if another playing date is fr
   league = sketch.league()
   season = plan(league)
   for fixture in league.fixtures() {
-    if league.derbies.has(fixture) { continue }
     for date in league.playing_dates {
       if season.rounds.byes.any(bye => fixture.involves(bye.team) and bye.date == date) {
         expect season.date_of(fixture) != date
-      } else if season.date_of(fixture) is none {
+      } else if season.date_of(fixture) is none and not league.derbies.has(fixture) {
         expect season.obstacle(fixture, date) is not none
       }
     }
+  }
+}
+
+// Only T4 is free on the first three dates, and it has just two byes.
+test "a bye has no date if the team has a derby on its round's" {
+  var league = numbered_league([5], weeks: 10)
+  for at, (home, away) in [(0, 1), (2, 3), (0, 2), (1, 3), (0, 3), (1, 2)] {
+    league.derbies[versus(league, "T{home}", "T{away}")] = week(at / 2)
+  }
+
+  season = plan(league)
+  for derby, date in league.derbies { expect season.date_of(derby) == date }
+  expect season.rounds.byes.size == 10
+  for bye in season.rounds.byes {
+    expect bye.date == if bye.round < 3 and bye.team != 4 { none } else { some(week(bye.round)) }
   }
 }

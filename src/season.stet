@@ -22,6 +22,11 @@ pub data Bye { team: TeamId, round: Round, date: Date? }
 // A match stays in its round even if it's played on another date.
 pub data Rounds { by_fixture: Map<Fixture, Round> = Map(), byes: List<Bye> = [] }
 
+// Whether either team has a bye on that date.
+pub fn Rounds.has_bye_on(self, date: Date, fixture: Fixture) -> Bool {
+  @byes.any(bye => bye.date == date and fixture.involves(bye.team))
+}
+
 pub type Season {
   pub readonly league: League,
   pub readonly rounds: Rounds,
@@ -79,6 +84,8 @@ pub fn Season.new(take league: League, take rounds: Rounds = Rounds {}) -> Seaso
   Season { league, rounds, statuses: Map() }
 }
 
+pub fn Season.set_rounds(edit self, take rounds: Rounds) { @rounds = rounds }
+
 pub fn Season.date_of(self, fixture: Fixture) -> Date? {
   if @statuses.get(fixture) is some(:booked(date)) { date } else { none }
 }
@@ -92,9 +99,38 @@ pub fn Status.held_date(self) -> Date? {
   }
 }
 
+pub fn Season.is_playing(self, team: TeamId, date: Date) -> Bool {
+  @statuses.any((fixture, status) => fixture.involves(team) and status.held_date() == date)
+}
+
+pub spec fn Season.is_day_off(self, bye: Bye) -> Bool {
+  bye.date is none or every fixture, status in @statuses {
+    status.held_date() != bye.date or (fixture.home != bye.team and fixture.away != bye.team)
+  }
+}
+
+// No team has a match on the date of one of its byes.
+pub spec fn Season.keeps_days_off(self) -> Bool {
+  every bye in @rounds.byes { @is_day_off(bye) }
+}
+
 // Returns why the fixture can't be played on that date, or none if it can.
 pub fn Season.obstacle(self, fixture: Fixture, date: Date) -> Obstacle? {
   claim (result is none) == @is_free(fixture, date)
+
+  // The reason that's given is true.
+  claim match result {
+    none => true
+    some(:not_a_fixture) => not is_pairing(@league, fixture)
+    some(:blocked_date) => @league.blocked_dates.has(date)
+    some(:ground_closed) => @league.closures.has((@league.teams[fixture.home].ground, date))
+    some(:team_busy(other)) => other != fixture
+      and @statuses.get(other)?.held_date() == date
+      and not have_four_teams(fixture, other)
+    some(:ground_taken(other)) => other != fixture
+      and @statuses.get(other)?.held_date() == date
+      and @league.teams[other.home].ground == @league.teams[fixture.home].ground
+  }
 
   if not @league.has_fixture(fixture) { return :not_a_fixture }
   if @league.blocked_dates.has(date) { return :blocked_date }

@@ -2,7 +2,7 @@
 import time { Date }
 import ./draw { Draw, Game, Round }
 import ./league { DivisionId, Fixture, League, TeamId }
-import ./season { Bye }
+import ./season { Bye, Season }
 
 pub type Day = Size  // A position in a Calendar's dates.
 
@@ -118,10 +118,10 @@ pub fn Timetable.matches(self) -> List<(Fixture, Round)> {
   found
 }
 
-// In order of round.
-pub fn Timetable.byes(self, calendar: Calendar) -> List<Bye> {
+// In order of round. A bye has no date if the team already has a match on its round's.
+pub fn Timetable.byes(self, calendar: Calendar, booked: Season) -> List<Bye> {
   proved require @is_seated()
-  claim every bye in result { @has_bye(bye.team, bye.round) }
+  claim every bye in result { @has_bye(bye.team, bye.round) and booked.is_day_off(bye) }
   claim result.all_distinct(bye => (bye.team, bye.round))
   claim every team in @teams {
     result.count(bye => bye.team == team) == 2 * (@teams.size % 2)
@@ -132,6 +132,7 @@ pub fn Timetable.byes(self, calendar: Calendar) -> List<Bye> {
     for seat, team in @teams {
       invariant every bye in found {
         @has_bye(bye.team, bye.round)
+          and booked.is_day_off(bye)
           and (bye.round < round or (bye.round == round and @teams[..seat].has(bye.team)))
       }
 
@@ -143,7 +144,9 @@ pub fn Timetable.byes(self, calendar: Calendar) -> List<Bye> {
       }
 
       if @draw.is_bye(@draw.games[seat][round]) {
-        found.push(Bye { team, round, date: @date_of(round, calendar) })
+        var date = @date_of(round, calendar)
+        if date is some(day) and booked.is_playing(team, day) { date = none }
+        found.push(Bye { team, round, date })
       }
     }
   }
