@@ -53,6 +53,13 @@ type Refusal { message: Text }
 data Outcome { output: Text, has_unresolved: Bool = false }
 
 fn main() -> u8 {
+  // Unless it's lost, the outcome is printed whole, and decides the exit code.
+  claim if result != 3 {
+    every run(_) returned done {
+      io.printed() == done.output and result == Int(done.has_unresolved)
+    }
+  }
+
   options = cli.read<Options>("fixtures") catch e { return cli.report(e) }
   outcome = run(options) catch e {
     io.print_error(match e {
@@ -71,6 +78,15 @@ fn main() -> u8 {
 }
 
 fn run(options: Options) -> Outcome {
+  // `make` and `show` give the whole report, and say whether that season has anything unresolved.
+  claim if succeeds and options.command is :make(_, _) | :show(_, _) {
+    any report.whole_season(season, _) returned text {
+      result.output == text and result.has_unresolved == not report.is_settled(season)
+    }
+  } else {
+    fails or not result.has_unresolved
+  }
+
   today = options.today else local_date()
   match options.command {
     :make(league, choices) => printed(make(read_league(league), choices), today)

@@ -3,37 +3,83 @@ import time { Date }
 import unicode
 import zone
 import ./draw { Round }
-import ./league { Fixture, League, TeamId }
+import ./league { DivisionId, Fixture, League, TeamId }
 import ./makeup { Objection }
-import ./season { Obstacle, Season }
+import ./season { Obstacle, Season, is_pairing }
 
 pub fn whole_season(season: Season, today: Date) -> Text {
+  claim result.ends_with(unresolved_section(season, today))
+
   league = season.league
   var paragraphs: List<Text> = [summary(season), "BY DATE\n"]
   paragraphs.append(days(season))
   paragraphs.push("BY TEAM\n")
   for team in 0..league.teams.size { paragraphs.push(team_card(season, team)) }
-  paragraphs.push("UNRESOLVED\n")
-  if not has_unresolved(season) { paragraphs.push("Nothing. Every match has a date.\n") }
-  for fixture in unresolved(season) { paragraphs.push(problem(season, fixture, today)) }
-  for name in divisions_with_unequal_byes(season) {
-    paragraphs.push("The teams in {name} don't all have the same number of byes.\n")
+  paragraphs.join("\n") + "\n" + unresolved_section(season, today)
+}
+
+fn unresolved_section(season: Season, today: Date) -> Text {
+  "UNRESOLVED\n\n" + complaints(season, today).join("\n")
+}
+
+const no_complaint = "Nothing. Every match has a date.\n"
+
+// The paragraphs under UNRESOLVED.
+fn complaints(season: Season, today: Date) -> List<Text> {
+  claim every fixture: Fixture {
+    if needs_attention(season, fixture) { result.has(problem(season, fixture, today)) }
   }
 
-  paragraphs.join("\n")
+  claim every division, name in season.league.divisions {
+    if has_unequal_byes(season, division) { result.has(byes_complaint(name)) }
+  }
+
+  claim if is_settled(season) { result == [no_complaint] }
+
+  if not has_unresolved(season) { return [no_complaint] }
+  unresolved(season).map(fixture => problem(season, fixture, today))
+    + divisions_with_unequal_byes(season)
+      .map(division => byes_complaint(season.league.divisions[division]))
+}
+
+fn byes_complaint(division: Str) -> Text {
+  "The teams in {division} don't all have the same number of byes.\n"
+}
+
+// Every match has a date, each derby is on its day, and byes are equal in each division.
+pub spec fn is_settled(season: Season) -> Bool {
+  (every fixture: Fixture { not needs_attention(season, fixture) })
+    and every division in 0..season.league.divisions.size { not has_unequal_byes(season, division) }
+}
+
+spec fn needs_attention(season: Season, fixture: Fixture) -> Bool {
+  if season.statuses.get(fixture) is some(:booked(date)) {
+    season.league.derbies.get(fixture) is some(derby_day) and date != derby_day
+  } else {
+    is_pairing(season.league, fixture)
+  }
+}
+
+spec fn has_unequal_byes(season: Season, division: Int) -> Bool {
+  any a, first in season.league.teams {
+    any b, second in season.league.teams {
+      first.division == division
+        and second.division == division
+        and season.rounds.byes.count(bye => bye.team == a)
+          != season.rounds.byes.count(bye => bye.team == b)
+    }
+  }
 }
 
 pub fn has_unresolved(season: Season) -> Bool {
+  claim result == not is_settled(season)
+
   not unresolved(season).is_empty() or not divisions_with_unequal_byes(season).is_empty()
 }
 
 // The matches that need the secretary's attention.
 fn unresolved(season: Season) -> List<Fixture> {
-  claim every fixture: Fixture {
-    if season.league.has_fixture(fixture) and season.date_of(fixture) is none {
-      result.has(fixture)
-    }
-  }
+  claim every fixture: Fixture { result.has(fixture) == needs_attention(season, fixture) }
 
   derbies = season.league.derbies
   season.missing()
@@ -41,15 +87,25 @@ fn unresolved(season: Season) -> List<Fixture> {
 }
 
 // A new season has none, but one of the files may have been edited since.
-fn divisions_with_unequal_byes(season: Season) -> List<Text> {
-  var names = List<Text>()
-  for id, name in season.league.divisions {
-    counts =
-      season.league.teams_in(id).map(team => season.rounds.byes.count(bye => bye.team == team))
-    if counts.min() != counts.max() { names.push(name) }
+fn divisions_with_unequal_byes(season: Season) -> List<DivisionId> {
+  claim every id: DivisionId {
+    result.has(id) == (id < season.league.divisions.size and has_unequal_byes(season, id))
   }
 
-  names
+  var found = List<DivisionId>()
+  for id in 0..season.league.divisions.size {
+    if are_byes_unequal(season, id) { found.push(id) }
+  }
+
+  found
+}
+
+fn are_byes_unequal(season: Season, division: DivisionId) -> Bool {
+  claim result == has_unequal_byes(season, division)
+
+  counts =
+    season.league.teams_in(division).map(team => season.rounds.byes.count(bye => bye.team == team))
+  counts.min() != counts.max()
 }
 
 // This names the shared grounds, since a misspelled one would otherwise pass for another ground.

@@ -62,7 +62,7 @@ pub spec fn is_allowed(league: League, fixture: Fixture, date: Date) -> Bool {
     and not league.closures.has((league.teams[fixture.home].ground, date))
 }
 
-spec fn is_pairing(league: League, fixture: Fixture) -> Bool {
+pub spec fn is_pairing(league: League, fixture: Fixture) -> Bool {
   league.teams.get(fixture.home) is some(home)
     and league.teams.get(fixture.away) is some(away)
     and home.division == away.division
