@@ -25,6 +25,16 @@ claim before season_file.encode(season) {
   last league_file.parse returned league and identical(season.league, league)
 }
 
+// A season that was read from a file is saved with no change but to the match that was named.
+claim before season_file.encode(season) {
+  not season_file.decode called
+    or (last season_file.decode returned saved
+      and last find_fixture returned named
+      and season.differs_only_in(saved, named))
+}
+
+claim never uses files except [files.read, make, change_match]
+
 // Builds a league's season of home and away matches, and finds makeup dates for postponed ones.
 data Options {
   today: Date?,  // take this as today's date, before which there are no makeups
