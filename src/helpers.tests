@@ -1,7 +1,9 @@
 // What the tests of several modules share.
+import random
 import time { Date }
 import ./league { Fixture, League }
 import ./league_file
+import ./season { Bye, Rounds, Season }
 
 pub fn day(text: Str) -> Date { Date.parse(text) else panic("a test has a bad date") }
 
@@ -83,4 +85,35 @@ pub fn Sketch.league(self) -> League {
   }
 
   league
+}
+
+// A season as hand edits might leave it, with matches that are postponed, clashing or missing,
+// derbies on the wrong day, and any number of byes. Some of its dates aren't Saturdays.
+pub fn edited_season(league: League, seed: Int) -> Season {
+  var rng = random.new(seed), rounds = Rounds {}
+  for fixture in league.fixtures() {
+    if rng.chance(0.9) { rounds.by_fixture[fixture] = rng.below(12) }
+  }
+
+  for _ in 0..rng.below(league.teams.size) {
+    date = if rng.chance(0.8) { some(any_date(edit rng)) } else { none }
+    rounds.byes.push(Bye { team: rng.below(league.teams.size), round: rng.below(12), date })
+  }
+
+  var season = Season(league, rounds), fixtures = league.fixtures()
+  rng.shuffle(edit fixtures)
+  for fixture in fixtures {
+    match rng.below(8) {
+      0 => {}
+      1 => season.call_off(fixture, any_date(edit rng))
+      else => season.restore(fixture, any_date(edit rng))
+    }
+  }
+
+  season
+}
+
+fn any_date(edit rng: random.Rng) -> Date {
+  weekday = if rng.chance(0.2) { rng.below(7) } else { 0 }
+  week(rng.below(17)).plus_days(weekday) else panic("a test has a bad week")
 }

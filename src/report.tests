@@ -1,4 +1,4 @@
-import ./helpers { Sketch, week }
+import ./helpers { Sketch, Small, day, edited_season, week }
 import ./planner
 
 test "each match is printed once, under a date or as unresolved, and on both cards" (
@@ -16,6 +16,175 @@ test "each match is printed once, under a date or as unresolved, and on both car
   expect by_team.count("  home  ") == league.fixtures().size
   expect by_team.count("  away  ") == league.fixtures().size
   expect by_team.count(", 2 byes, ") == sketch.sizes.sum(size => size * (size % 2))
+}
+
+test "a new season is printed as it is" (sketch: Sketch) {
+  expect_true_report(planner.plan(sketch.league()), week(0))
+}
+
+test "an edited season is printed as it is" (sketch: Sketch, seed: u16, today: Small) {
+  expect_true_report(edited_season(sketch.league(), seed), week(today))
+}
+
+// What's expected is worked out from the season's fields, by none of the report's own helpers.
+fn expect_true_report(season: Season, today: Date) {
+  (top, some(body)) =
+    whole_season(season, today).cut_text("BY DATE\n") else panic("a section is missing")
+  (by_date, some(rest)) = body.cut_text("BY TEAM\n") else panic("a section is missing")
+  (by_team, some(problems)) = rest.cut_text("UNRESOLVED\n") else panic("a section is missing")
+
+  booked = season.statuses.count((_, status) => status is :booked(_))
+  expect top.starts_with("{booked} of {season.league.fixtures().size} matches have a date.\n")
+  expect_days(season, paragraphs_in(by_date))
+  cards = paragraphs_in(by_team)
+  expect cards.size == season.league.teams.size
+  for team, card in cards { expect_card(season, team, card) }
+  expect_problems(season, today, paragraphs_in(problems))
+}
+
+// The lines of each paragraph, with one space between words.
+fn paragraphs_in(section: Str) -> List<List<Text>> {
+  section.trim()
+    .split_text("\n\n")
+    .filter(paragraph => not paragraph.is_empty())
+    .map(paragraph => { paragraph.lines().map(line => line.words().list().join(" ")) })
+}
+
+fn dated(date: Date) -> Text {
+  weekdays = ["Sat", "Sun", "Mon", "Tue", "Wed", "Thu", "Fri"]
+  "{weekdays[time.days_between(week(0), date) % 7]} {date}"
+}
+
+// The words for a match's round, with a space after them.
+fn round_of(season: Season, fixture: Fixture) -> Text {
+  round = season.rounds.by_fixture.get(fixture) else return ""
+  "round {round + 1} "
+}
+
+// In order of date.
+fn booked_matches(season: Season) -> List<(Date, Fixture)> {
+  var found = List<(Date, Fixture)>()
+  for fixture, status in season.statuses {
+    if status is :booked(date) { found.push((date, fixture)) }
+  }
+
+  found.sorted_by(each => each.0)
+}
+
+fn expect_days(season: Season, printed: [List<Text>]) {
+  league = season.league
+  var expected = Map<Date, List<Text>>()
+  for (date, fixture) in booked_matches(season) {
+    (home, away) = (league.teams[fixture.home], league.teams[fixture.away])
+    where_it_is = "{home.name} v {away.name} {league.grounds[home.ground]}"
+    expected.get_or_insert(date, [])
+      .push("D{home.division} {round_of(season, fixture)}{where_it_is}")
+  }
+
+  for bye in season.rounds.byes {
+    date = bye.date else continue
+    team = league.teams[bye.team]
+    expected.get_or_insert(date, []).push("D{team.division} round {bye.round + 1} Bye: {team.name}")
+  }
+
+  dates = expected.keys().sorted()
+  expect printed.map(lines => lines[0]) == dates.map(dated)
+  for at, date in dates {
+    expect printed[at][1..].sorted() == expected[date].sorted()
+    expect printed[at][1..].map(line => line[1]).is_sorted()  // The divisions are in order.
+  }
+}
+
+fn expect_card(season: Season, id: TeamId, printed: [Text]) {
+  league = season.league
+  var expected = List<Text>()
+  for fixture in league.fixtures() {
+    (home, away) = (league.teams[fixture.home], league.teams[fixture.away])
+    when = if season.statuses.get(fixture) is some(:booked(date)) { dated(date) } else { "no date" }
+    start = "{when} {round_of(season, fixture)}"
+    if fixture.home == id {
+      expected.push("{start}home {away.name} {league.grounds[home.ground]}")
+    }
+
+    if fixture.away == id {
+      expected.push("{start}away {home.name} {league.grounds[home.ground]}")
+    }
+  }
+
+  byes = season.rounds.byes.filter(bye => bye.team == id)
+  for bye in byes {
+    expected.push("{bye.date.map(dated) else "no date"} round {bye.round + 1} bye")
+  }
+
+  expect printed[1..].sorted() == expected.sorted()
+
+  // The second word is a date, or "date" from "no date", which sorts after them all.
+  expect printed[1..].filter_map(line => line.words().get(1)).is_sorted()
+
+  venues = booked_matches(season)
+    .filter(each => each.1.home == id or each.1.away == id)
+    .map(each => if each.1.home == id { "H" } else { "A" })
+    .join("")
+  var spell = 0
+  while venues.contains("H".repeat(spell + 1)) or venues.contains("A".repeat(spell + 1)) {
+    spell += 1
+  }
+
+  bye_count: Text = match byes.size {
+    0 => ""
+    1 => "1 bye, "
+    else => "{byes.size} byes, "
+  }
+
+  counts = "{venues.count("H")} home, {venues.count("A")} away, {bye_count}"
+  expect printed[0] == "T{id} (D{league.teams[id].division}): {counts}longest spell {spell}"
+}
+
+fn expect_problems(season: Season, today: Date, printed: [List<Text>]) {
+  league = season.league
+  var expected_count = 0
+  for fixture in league.fixtures() {
+    complaint = expected_complaint(season, fixture) else continue
+    expected_count += 1
+    opening =
+      "T{fixture.home} v T{fixture.away} (D{league.teams[fixture.home].division}) {complaint}"
+    lines = printed.first_where(paragraph => paragraph[0].starts_with(opening))
+      else panic("this isn't listed: {opening}")
+    offered = if lines.find("Makeup dates:") is some(at) { lines[at + 1..].join(", ") } else { "" }
+    is_booked = season.statuses.get(fixture) is some(:booked(_))
+    expect offered
+      == if is_booked {
+        ""
+      } else {
+        makeup.dates_for(season, fixture, today).map(dated).join(", ")
+      }
+  }
+
+  for division in 0..league.divisions.size {
+    counts = league.teams_in(division).map(id => season.rounds.byes.count(bye => bye.team == id))
+    if Set.of(counts).size == 1 { continue }
+    expected_count += 1
+    expect printed.has(["The teams in D{division} don't all have the same number of byes."])
+  }
+
+  if expected_count == 0 {
+    expect printed == [["Nothing. Every match has a date."]]
+  } else {
+    expect printed.size == expected_count
+  }
+}
+
+fn expected_complaint(season: Season, fixture: Fixture) -> Text? {
+  match season.statuses.get(fixture) {
+    none => "has no date."
+    some(:postponed(date)) => "was postponed from {dated(date)}."
+    some(:clashing(date)) => "is down for {dated(date)}, but "
+    some(:booked(date)) => {
+      derby_day = try season.league.derbies.get(fixture)
+      if derby_day == date { return none }
+      "is on {dated(date)}, but its \"derby:\" line says {derby_day}."
+    }
+  }
 }
 
 expect longest_spell([]) == 0

@@ -1,15 +1,25 @@
-import ./helpers { Sketch, small_league, versus, week }
+import ./helpers { Sketch, edited_season, small_league, versus, week }
 import ./planner
 
 const header = "round,date,home,away,status\n"
 
 test "a saved season reads back the same" (sketch: Sketch) {
-  season = planner.plan(sketch.league())
+  expect_round_trip(planner.plan(sketch.league()))
+}
+
+test "so does one with postponed and clashing matches" (sketch: Sketch, seed: u16) {
+  expect_round_trip(edited_season(sketch.league(), seed))
+}
+
+fn expect_round_trip(season: Season) {
   loaded = decode(season.league, encode(season))
   expect loaded.statuses == season.statuses
   expect loaded.rounds.by_fixture == season.rounds.by_fixture
-  expect loaded.rounds.byes.sorted_by(bye => (bye.team, bye.round))
-    == season.rounds.byes.sorted_by(bye => (bye.team, bye.round))
+  expect loaded.rounds.byes.size == season.rounds.byes.size
+  for bye in season.rounds.byes {
+    expect loaded.rounds.byes.count(other => other == bye)
+      == season.rounds.byes.count(other => other == bye)
+  }
 }
 
 test "awkward names survive" {
