@@ -1,4 +1,4 @@
-import ./helpers { Sketch, day, numbered_league, small_league, versus, week }
+import ./helpers { Sketch, Small, day, numbered_league, small_league, versus, week }
 
 test "a division fits into as many dates as it has rounds" {
   size = each(2..10)
@@ -135,4 +135,14 @@ test "a bye has no date if the team has a derby on its round's" {
   for bye in season.rounds.byes {
     expect bye.date == if bye.round < 3 and bye.team != 4 { none } else { some(week(bye.round)) }
   }
+}
+
+test "with nothing in the way, nobody has three in a row" (
+  size: Small,
+  spare_weeks: Small,
+  seed: u16,
+) {
+  team_count = 2 + size % 7
+  weeks = 2 * (team_count.round_up(2) - 1) + spare_weeks
+  expect_complete_with_short_spells(plan(numbered_league([team_count], weeks), seed))
 }
