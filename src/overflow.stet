@@ -12,7 +12,7 @@ const moves_by_pass = [0, 1, 2, 3, 0]
 
 pub fn place_all(edit season: Season, wishes: [Wish]) {
   proved require every wish in wishes { not season.league.derbies.has(wish.fixture) }
-  claim season.keeps_derbies_of(old season)
+  claim season.keeps_derbies_of(old season) and identical(season.rounds, (old season).rounds)
   claim if (old season).keeps_days_off() { season.keeps_days_off() }
 
   for max_moves in moves_by_pass {
@@ -28,7 +28,7 @@ pub fn place_all(edit season: Season, wishes: [Wish]) {
 // If this returns false, every match has the date that it had before.
 fn place(edit season: Season, wish: Wish, max_moves: Int, edit tried: Set<Fixture>) -> Bool {
   proved require not season.league.derbies.has(wish.fixture)
-  claim season.keeps_derbies_of(old season)
+  claim season.keeps_derbies_of(old season) and identical(season.rounds, (old season).rounds)
   claim if (old season).keeps_days_off() { season.keeps_days_off() }
 
   tried.add(wish.fixture)

@@ -8,6 +8,9 @@ import ./scoring { Scorer }
 import ./season { Rounds, Season, are_apart, have_four_teams, is_allowed }
 import ./timetable { Calendar, Timetable }
 
+// In a larger league, fitting in the opening draw's many clashes can take as long as the search.
+const max_matches_to_compare = 500
+
 // The same league and seed always give the same season.
 pub fn plan(league: League, seed: Int = 1) -> Season {
   proved require league.has_every_division()
@@ -27,19 +30,39 @@ pub fn plan(league: League, seed: Int = 1) -> Season {
   claim has_one_game_a_round(league, result.rounds)
   claim result.keeps_days_off()
 
-  // A derby that's refused stays without a date. Any other match gets a second chance.
-  var season = with_derbies(league)
+  derbies_only = with_derbies(league)
   calendar = Calendar(league)
-  derbies = playable_derbies(season)
+  derbies = playable_derbies(derbies_only)
   drawn = List.filled_by(league.divisions.size, id => Timetable(league, id, calendar))
   timetables = arrange(drawn, Scorer(league, derbies, calendar), calendar, seed)
-  (rounds, wishes) = read_off(league, timetables, calendar, season)
+  arranged = book_rounds(derbies_only, timetables, calendar)
+  is_full = arranged.missing().all(fixture => league.derbies.has(fixture))
+  if is_full or league.fixtures().size > max_matches_to_compare { return arranged }
+
+  // The search only counts clashes on the rounds' own dates. So in a crowded season, the opening
+  // draw may end up with more matches fitted in.
+  unarranged = book_rounds(derbies_only, drawn, calendar)
+  if unarranged.missing().size < arranged.missing().size { unarranged } else { arranged }
+}
+
+// A derby that was refused stays without a date. Any other match gets a second chance.
+fn book_rounds(derbies_only: Season, timetables: [Timetable], calendar: Calendar) -> Season {
+  spec league = derbies_only.league
+  proved require league.has_every_division() and timetables.size == league.divisions.size
+  proved require every division, timetable in timetables { timetable.is_for(league, division) }
+  claim result.keeps_derbies_of(derbies_only) and result.keeps_days_off()
+  claim has_equal_byes(league, result.rounds) and has_one_game_a_round(league, result.rounds)
+
+  var season = copy derbies_only
+  (rounds, wishes) = read_off(season.league, timetables, calendar, season)
+  spec drawn_rounds = rounds
   season.set_rounds(rounds)
 
-  spec settled = season
-  others = wishes.filter(wish => not league.derbies.has(wish.fixture))
+  others = wishes.filter(wish => not season.league.derbies.has(wish.fixture))
   for wish in others {
-    invariant season.keeps_derbies_of(settled) and season.keeps_days_off()
+    invariant season.keeps_derbies_of(derbies_only)
+      and identical(season.rounds, drawn_rounds)
+      and season.keeps_days_off()
 
     if wish.date is some(date) and not season.rounds.has_bye_on(date, wish.fixture) {
       season.book(wish.fixture, date) catch _ {}

@@ -146,3 +146,23 @@ test "with nothing in the way, nobody has three in a row" (
   weeks = 2 * (team_count.round_up(2) - 1) + spare_weeks
   expect_complete_with_short_spells(plan(numbered_league([team_count], weeks), seed))
 }
+
+fn unarranged(league: League) -> Season {
+  calendar = Calendar(league)
+  drawn = List.filled_by(league.divisions.size, id => Timetable(league, id, calendar))
+  book_rounds(with_derbies(league), drawn, calendar)
+}
+
+test "rearranging never leaves more matches without a date" (sketch: Sketch, seed: u16) {
+  league = sketch.league()
+  expect plan(league, seed).missing().size <= unarranged(league).missing().size
+}
+
+test "the opening draw is kept if it fits more matches in" {
+  var league = numbered_league([4], weeks: 5)
+  for (home, away, number) in [("T0", "T2", 3), ("T3", "T1", 1), ("T0", "T3", 3)] {
+    league.derbies[versus(league, home, away)] = week(number)
+  }
+
+  expect plan(league).missing().size == 2
+}

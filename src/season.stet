@@ -186,10 +186,9 @@ pub spec fn Season.differs_only_in(self, before: Season, fixture: Fixture) -> Bo
   }
 }
 
-// The league, the rounds, the byes and every derby are as they were.
+// The league and every derby are as they were.
 pub spec fn Season.keeps_derbies_of(self, before: Season) -> Bool {
   identical(@league, before.league)
-    and identical(@rounds, before.rounds)
     and every derby, _ in @league.derbies { @statuses.get(derby) == before.statuses.get(derby) }
 }
 
