@@ -1,4 +1,4 @@
-import ./helpers { day }
+import ./helpers { Sketch, day }
 
 const sample = """
   # A comment
@@ -27,6 +27,29 @@ test "reads every kind of line" {
   expect league.closures.keys() == [(1, day("2027-09-04"))]
   expect league.derbies.get(Fixture { home: 1, away: 0 }) == day("2027-09-18")
   expect league.fixtures().map(f => "{f.home}{f.away}") == ["01", "10", "23", "32"]
+}
+
+test "every date, ground, closure and derby that's written is read" (sketch: Sketch) {
+  league = sketch.league()
+  var text = ""
+  for date in league.playing_dates { text += "dates: {date}\n" }
+  for date in league.spare_dates { text += "spare: {date}\n" }
+  for date in league.blocked_dates { text += "blocked: {date}\n" }
+  for division, name in league.divisions {
+    text += "division: {name}\n"
+    for team in league.teams {
+      if team.division == division {
+        text += "team: {team.name} at {league.grounds[team.ground]}\n"
+      }
+    }
+  }
+
+  for (ground, date) in league.closures { text += "closed: {league.grounds[ground]} on {date}\n" }
+  for derby, date in league.derbies { text += "derby: T{derby.home} v T{derby.away} on {date}\n" }
+
+  parsed = parse(text)
+  expect parsed == league
+  expect parsed.derbies.keys() == league.derbies.keys()  // Their order decides which one wins.
 }
 
 test "a file saved on Windows reads the same" {
