@@ -14,6 +14,7 @@ pub fn place_all(edit season: Season, wishes: [Wish]) {
   proved require every wish in wishes { not season.league.derbies.has(wish.fixture) }
   claim season.keeps_derbies_of(old season) and identical(season.rounds, (old season).rounds)
   claim if (old season).keeps_days_off() { season.keeps_days_off() }
+  claim loses_no_match(old season, season)
 
   for max_moves in moves_by_pass {
     // Matches that couldn't be moved. They aren't tried again until something has changed.
@@ -25,11 +26,21 @@ pub fn place_all(edit season: Season, wishes: [Wish]) {
   }
 }
 
+// Making room for one match never costs another its place in the season.
+spec fn loses_no_match(before: Season, after: Season) -> Bool {
+  every fixture: Fixture {
+    before.date_of(fixture) is none or after.date_of(fixture) is not none
+  }
+}
+
 // If this returns false, every match has the date that it had before.
 fn place(edit season: Season, wish: Wish, max_moves: Int, edit tried: Set<Fixture>) -> Bool {
   proved require not season.league.derbies.has(wish.fixture)
+  proved require season.date_of(wish.fixture) is none
   claim season.keeps_derbies_of(old season) and identical(season.rounds, (old season).rounds)
   claim if (old season).keeps_days_off() { season.keeps_days_off() }
+  claim loses_no_match(old season, season)
+  claim if result { season.date_of(wish.fixture) is not none }
 
   tried.add(wish.fixture)
   dates = candidate_dates(season, wish)
