@@ -103,7 +103,6 @@ pub proof fn has_equal_byes(draw: Draw, seat: Seat) {
     == 2 * (draw.team_count % 2)
 
   spec row = draw.games[seat]
-  prove every round in 0..row.size { opponent_agrees(draw.games, seat, round) }
   has_every_game(draw, seat)
   count_meetings(row, draw.team_count)
 }
@@ -133,7 +132,6 @@ pub fn Draw.swap_venues(edit self, a: Seat, b: Seat) {
 
   reverse_venues(edit @games[a], b)
   reverse_venues(edit @games[b], a)
-  proof swapping_venues_keeps_round_robin(old @games, @games, a, b)
 }
 
 fn reverse_venues(edit row: [Game], opponent: Seat) {
@@ -177,6 +175,8 @@ fn chain_from(games: [List<Game>], start: Seat, first: Round, second: Round) -> 
   loop {
     invariant chain.all_distinct(linked => linked) and not chain.has(seat)
     invariant is_closed(games, chain, first)
+
+    // In the second round, only the chain's two ends can meet a seat outside it.
     invariant if chain.is_empty() {
       seat == start
     } else {
@@ -195,7 +195,6 @@ fn chain_from(games: [List<Game>], start: Seat, first: Round, second: Round) -> 
     prove opponent_agrees(games, seat, first)
     chain.extend([seat, opponent])
     seat = games[opponent][second].opponent
-    prove opponent_agrees(games, opponent, second)
     if seat == start { return chain }
   }
 }

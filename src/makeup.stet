@@ -53,6 +53,11 @@ pub fn dates_for(season: Season, fixture: Fixture, today: Date) -> List<Date> {
 
   var dates = List<Date>()
   for date in season.league.playing_dates.union(season.league.spare_dates) {
+    // This keeps the proof quick.
+    invariant every found in dates {
+      season.league.playing_dates.has(found) or season.league.spare_dates.has(found)
+    }
+
     if date < today { continue }
     if season.statuses.get(fixture) is some(:postponed(lost)) and date <= lost { continue }
     if season.obstacle(fixture, date) is none { dates.push(date) }

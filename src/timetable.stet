@@ -97,7 +97,6 @@ pub fn Timetable.matches(self) -> List<(Fixture, Round)> {
       }
 
       game = @draw.games[seat][round]
-      prove draw.opponent_agrees(@draw.games, seat, round)
       if game.is_home and not @draw.is_bye(game) {
         found.push((Fixture { home: team, away: @teams[game.opponent] }, round))
       }

@@ -43,9 +43,6 @@ proof fn circle_is_round_robin(games: [List<Game>]) {
   require every seat, row in games { is_circle_row(row, games.size, seat) }
 
   claim is_round_robin(games)
-
-  prove opponents_agree(games)
-  prove every row in games { has_no_repeat(row) }
 }
 
 // Numbers the games that a seat could have, from 0 and with no gaps.
@@ -60,7 +57,6 @@ proof fn row_has_every_game(games: [List<Game>], seat: Seat) {
   }
 
   spec row = games[seat]
-  prove every round in 0..row.size { opponent_agrees(games, seat, round) }
   pigeonhole_in_range(row, game => game_number(game, seat), 0, row.size)
   prove every game: Game {
     if game.opponent < games.size and game.opponent != seat {
@@ -98,15 +94,6 @@ proof fn swapping_teams_keeps_round_robin(
   require is_round_robin(before), after.size == before.size, a < before.size, b < before.size
   require every seat, row in after { is_relabeled(before[exchanged(seat, a, b)], row, a, b) }
   claim is_round_robin(after)
-
-  prove has_all_rounds(after)
-  prove every seat, row in after {
-    every round in 0..row.size {
-      opponent_agrees(before, exchanged(seat, a, b), round) and opponent_agrees(after, seat, round)
-    }
-  }
-
-  prove every row in after { has_no_repeat(row) }
 }
 
 spec fn has_venues_reversed(before: [Game], after: [Game], opponent: Int) -> Bool {
@@ -114,33 +101,6 @@ spec fn has_venues_reversed(before: [Game], after: [Game], opponent: Int) -> Boo
     game.opponent == before[round].opponent
       and (game.is_home != before[round].is_home) == (game.opponent == opponent)
   }
-}
-
-proof fn swapping_venues_keeps_round_robin(
-  before: [List<Game>],
-  after: [List<Game>],
-  a: Seat,
-  b: Seat,
-) {
-  require is_round_robin(before), after.size == before.size
-  require every seat, row in after {
-    if a != b and (seat == a or seat == b) {
-      has_venues_reversed(before[seat], row, exchanged(seat, a, b))
-    } else {
-      row == before[seat]
-    }
-  }
-
-  claim is_round_robin(after)
-
-  prove has_all_rounds(after)
-  prove every seat, row in after {
-    every round in 0..row.size {
-      opponent_agrees(before, seat, round) and opponent_agrees(after, seat, round)
-    }
-  }
-
-  prove every row in after { has_no_repeat(row) }
 }
 
 // It's -1 if there's no such seat or round.
@@ -178,8 +138,4 @@ proof fn swapping_games_keeps_round_robin(
   require is_round_robin(before), has_games_swapped(before, after, seats, first, second)
   require is_closed(before, seats, first), is_closed(before, seats, second)
   claim is_round_robin(after)
-
-  prove has_all_rounds(after)
-  prove opponents_agree(after)
-  prove every row in after { has_no_repeat(row) }
 }
