@@ -8,7 +8,7 @@
 ## Rules that must always hold
 1. Each pair in a division meets exactly once at each home, or the missing match is listed.
 2. No team or ground is booked twice on one day.
-3. With an odd number of teams, everyone gets the same number of byes.
+3. With an odd number of teams, everyone gets the same number of byes. In a new season, a team has no match in the round of its bye, or on its date.
 4. Nobody is sent to a closed ground, or asked to play on a blocked date.
 5. A new season has each derby on its day, or lists it as unresolved. It's never put on another day.
 6. A makeup date that's offered can really be booked, and no free one is left out.

@@ -51,19 +51,43 @@ was lost). A match that couldn't be fitted in has no date.
 
 ## How sure is it?
 
-**Proved,** of the season as the program holds it:
+**Proved,** of any season as the program holds it:
+- A season that's printed or saved has the grounds, closures, blocked dates and derbies of the league
+  that was read.
 - No team or ground is booked twice on one day.
 - No match is booked on a blocked date or at a closed ground.
 - Each pair in a division has one date at each home, or that match is on the unresolved list.
-- The makeup dates are exactly the free playing and spare dates from today on, leaving out those up to
-  the date that the match was postponed from. Rebooking a match without a date accepts each of them.
-- Postponing or rebooking a match changes no other match.
+- That list has just the matches without a date and the derbies on the wrong day. Each gets a paragraph
+  under UNRESOLVED, and so does each division with unequal byes.
+- Unless they fail with code 2 or 3, `make` and `show` print the whole report, and exit with 1 if
+  there's any such match or division, and with 0 if there's none.
+- The makeup dates are exactly the free playing and spare dates from today on, earliest first, leaving
+  out those up to the date that the match was postponed from. Rebooking a match without a date accepts
+  each of them.
+- Any match that has a date can be postponed, and the date that it lost is kept.
+- Postponing or rebooking a match changes no other match, no round and no bye.
 
-**Checked each time a season is made:** everyone in an odd division is given two byes, and each derby
-is on its day or has no date.
+**Proved,** of a new season:
+- Every match is in a round, and no team has two matches in one round.
+- Everyone in an odd division has two byes, in different rounds, and nobody in an even one has any.
+  A team has no match in the round of its bye, or on the bye's date if it has one.
+- Each derby is on its day, unless that day is blocked, its ground is closed, or a derby higher in the
+  file has one of its teams or its ground that day. Then it has no date.
+- Moving matches to make room for another never leaves one of them without a date.
 
-**Only tested:** reading the league file, reading and saving the season file (with crashes, and two
-commands at once), the printed text, that a bye in a new season is a day off, and the search for short
-spells and few clashes. That search isn't exhaustive, so another seed may fit in a match that's listed
-as unresolved. On four cores it takes under a second for 40 teams, and about 7 seconds for 8 divisions
-of 20.
+The proofs start from what was read from the two files, and stop before a season is turned into CSV or
+a paragraph is worded. They're about commands that finish, and don't rule out a crash. Nor do they say
+that any match but a derby gets a date.
+
+**Only tested:**
+- Reading the league file, and reading and saving the season file (with crashes, and two commands at
+  once).
+- The printed words, dates, grounds and spells, which are compared with generated seasons, both new and
+  edited.
+- The search for short spells and few clashes. On generated leagues, its score agrees with a plain count
+  and ends no worse than the opening draw's, and no match but a derby is left out while a playing date is
+  free for it, other than a bye's. In a league of up to 500 matches, rearranging never leaves more of
+  them without a date. It may lengthen a spell to remove a clash.
+
+That search isn't exhaustive, so another seed may fit in a match that's listed as unresolved. On four
+cores it takes under a second for 40 teams, and about 7 seconds for 8 divisions of 20.
