@@ -55,6 +55,7 @@ pub spec fn have_same_teams(a: [Timetable], b: [Timetable]) -> Bool {
 
 fn Attempt.run(edit self, calendar: Calendar) {
   claim have_same_teams(@best.timetables, old @best.timetables)
+  claim @best.scorer.total <= old @best.scorer.total
 
   for stage in Stage.all {
     var search = copy @best
