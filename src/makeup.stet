@@ -52,10 +52,16 @@ pub fn dates_for(season: Season, fixture: Fixture, today: Date) -> List<Date> {
   claim result.is_sorted()
 
   var dates = List<Date>()
-  for date in season.league.playing_dates.union(season.league.spare_dates) {
+  candidates = season.league.playing_dates.union(season.league.spare_dates)
+  for date in candidates {
     // This keeps the proof quick.
-    invariant every found in dates {
-      season.league.playing_dates.has(found) or season.league.spare_dates.has(found)
+    invariant every day: Date {
+      dates.has(day)
+        == (not _rest.has(day)
+          and (season.league.playing_dates.has(day) or season.league.spare_dates.has(day))
+          and day >= today
+          and (season.statuses.get(fixture) is not some(:postponed(lost)) or day > lost)
+          and season.is_free(fixture, day))
     }
 
     if date < today { continue }
