@@ -77,7 +77,7 @@ was lost). A match that couldn't be fitted in has no date.
 
 The proofs start from what was read from the two files, and stop before a season is turned into CSV or
 a paragraph is worded. They're about commands that finish, and don't rule out a crash. Nor do they say
-that any match but a derby gets a date.
+that a bye, or any match but a derby, gets a date.
 
 **Only tested:**
 - Reading the league file, and reading and saving the season file (with crashes, and two commands at
