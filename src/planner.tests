@@ -166,3 +166,11 @@ test "the opening draw is kept if it fits more matches in" {
 
   expect plan(league).missing().size == 2
 }
+
+test "a shared ground isn't booked twice when one spelling of it was pasted in" {
+  pasted = each("St Mary\u{2019}s", "St Mary's\u{200b}")
+  league = small_league(below: "team: Fir at St Mary's\nteam: Gorse at {pasted}")
+  var season = Season(league)
+  season.book(versus(league, "Fir", "Elm"), week(0))
+  expect season.obstacle(versus(league, "Gorse", "Ash II"), week(0)) is some(:ground_taken(_))
+}
