@@ -1,3 +1,4 @@
+import random
 import ./helpers { Sketch, day }
 
 const sample = """
@@ -114,4 +115,47 @@ test "a damaged file is read or refused, without a panic" (position: u16, new_by
 fn mistake_in(text: Str) -> Mistake? {
   _ = parse(text) catch e { return e }
   none
+}
+
+// Each of these holds characters that a reader takes for one another.
+const look_alikes: List<Text> = [
+  "'\u{2018}\u{2019}\u{2bc}\u{b4}`",
+  "\"\u{201c}\u{201d}",
+  "-\u{2010}\u{2011}\u{2012}\u{2013}\u{2014}\u{2212}",
+  " \u{a0}\u{2009}\u{202f}",
+  "aA",
+  "bB",
+  "\u{e9}\u{c9}",
+  "e",
+  "1",
+  "2",
+]
+
+const invisibles: List<Text> = ["", "", "\u{200b}", "\u{200d}", "\u{ad}", "\u{2060}", "\u{feff}"]
+
+// One way to type a name, which is given as positions in look_alikes.
+fn typed(name: [Int], edit rng: random.Rng) -> Text {
+  var text = "X"
+  for at in name {
+    choices = look_alikes[at].char_list()
+    text.push_char(choices[rng.below(choices.size)])
+    text += invisibles[rng.below(invisibles.size)]
+  }
+
+  text + "X"
+}
+
+test "two teams share a ground just when its names read the same" (letters: List<u8>, seed: u16) {
+  var rng = random.new(seed)
+  name: List<Int> = letters.map(letter => Int(letter) % look_alikes.size)
+  (one, other) = (rng.below(look_alikes.size), rng.below(look_alikes.size))
+  league = parse("""
+    dates: 2027-09-04
+    division: One
+    team: Ash at {typed(name + [one], edit rng)}
+    team: Birch at {typed(name + [one], edit rng)}
+    team: Cedar at {typed(name + [other], edit rng)}
+    """)
+  expect league.teams[1].ground == league.teams[0].ground
+  expect (league.teams[2].ground == league.teams[0].ground) == (one == other)
 }
