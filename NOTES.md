@@ -15,7 +15,7 @@
 7. Postponing or rebooking one match never changes the date of another.
 
 ## Other rules
-- Names ignore case and spacing. No two teams in the league may have the same name.
+- Names ignore case, spacing, invisible characters, and the style of a quote or a dash. No two teams in the league may have the same name.
 - A division with fewer rounds than there are playing dates may skip dates. With too few dates, its last rounds get none, and their byes are shown with no date.
 - Removing a clash counts for more than shortening a spell. A bye doesn't end a spell.
 - In a league of up to 500 matches, the opening draw is kept if it gives more matches a date than the rearranged one does.

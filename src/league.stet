@@ -23,16 +23,27 @@ pub data League {
   derbies: Map<Fixture, Date> = Map(),
 }
 
-// Two spellings are one name if they differ only in case or spacing.
+// Two spellings are one name if they differ only in case, spacing, the style of a quote or a dash,
+// or characters that can't be seen.
 pub fn is_same_name(a: Str, b: Str) -> Bool { name_key(a) == name_key(b) }
 
 fn name_key(name: Str) -> Text {
-  var spaced = ""
+  var plain = ""
   for c in name.chars {
-    spaced.push_char(if c.is_space() { ' ' } else { c })
+    if not unicode.is_default_ignorable(c) { plain.push_char(plain_form(c)) }
   }
 
-  unicode.name_key(spaced.words().list().join(" "))
+  unicode.name_key(plain.words().list().join(" "))
+}
+
+// Word processors and phones put these in place of what was typed.
+fn plain_form(c: Char) -> Char {
+  match c {
+    '\u{2018}' | '\u{2019}' | '\u{2bc}' | '\u{b4}' | '`' => '\''
+    '\u{201c}' | '\u{201d}' => '"'
+    '\u{2010}'..='\u{2015}' | '\u{2212}' => '-'
+    else => if c.is_space() { ' ' } else { c }
+  }
 }
 
 pub fn League.find_team(self, name: Str) -> TeamId? {
