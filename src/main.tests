@@ -199,3 +199,18 @@ test "a reader that goes away ends the tool with 141" with scenarios {
     expect process.wait_for_exit(1m) == 141
   })
 }
+
+test "a team isn't shown with a bye on the day of its makeup" with scenarios {
+  season = "round,date,home,away,status\n1,2027-09-04,Ash,Birch,postponed\n2,2027-09-11,Ash,,bye\n"
+  with_tool(() => {
+    write_file("league", pair + "team: Cedar at Hill Top")
+    write_file("season", season)
+    expect run_command("show {both}").stdout.contains("Bye: Ash")
+    expect run_command("rebook {both} Ash Birch 2027-09-11").exit_code == 0
+    expect not run_command("show {both}").stdout.contains("Bye: Ash")
+
+    // It has the day off again if the makeup is called off too.
+    _ = run_command("postpone {both} Ash Birch")
+    expect run_command("show {both}").stdout.contains("Bye: Ash")
+  })
+}
