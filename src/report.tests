@@ -26,6 +26,19 @@ test "an edited season is printed as it is" (sketch: Sketch, seed: u16, today: S
   expect_true_report(edited_season(sketch.league(), seed), week(today))
 }
 
+test "nobody is told to take a day off when they have a match" (sketch: Sketch, seed: u16) {
+  season = edited_season(sketch.league(), seed)
+  printed = paragraphs_in(whole_season(season, week(0)))
+  for (date, fixture) in booked_matches(season) {
+    for team in [fixture.home, fixture.away] {
+      listings = printed.first_where(lines => lines[0] == dated(date)) else panic("no such day")
+      expect not listings.any(line => line.ends_with("Bye: T{team}"))
+      card = printed.first_where(lines => lines[0].starts_with("T{team} (")) else panic("no card")
+      expect not card.any(line => line.starts_with(dated(date)) and line.ends_with("bye"))
+    }
+  }
+}
+
 // What's expected is worked out from the season's fields, by none of the report's own helpers.
 fn expect_true_report(season: Season, today: Date) {
   (top, some(body)) =
