@@ -2,7 +2,7 @@
 
 ## Open questions
 - **What does "at once" mean?** The spec has dates but no kick-off times, so it's taken as the same day. A ground holds one match a day.
-- **Is a bye a round off or a day off?** It's taken as a round that the team sits out. A new season leaves that day free too, but a makeup may use it. If the team has a derby on that day, its bye is shown with no date.
+- **Is a bye a round off or a day off?** It's taken as a round that the team sits out. A new season leaves that day free too, but a makeup may use it. While the team has a derby or a makeup on that day, its bye is shown with no date.
 - **Which wins when a derby is set for a blocked date, or for a day when its ground is closed?** Neither. The derby gets no date, and is listed as unresolved.
 
 ## Rules that must always hold

@@ -141,7 +141,7 @@ fn days(season: Season) -> List<Text> {
   }
 
   for bye in season.rounds.byes {
-    date = bye.date else continue
+    date = season.day_off(bye) else continue
     team = league.teams[bye.team]
     cells: List<Text> = [league.divisions[team.division], round_text(bye.round), "Bye: {team.name}"]
     listings.push(Listing { date, division: team.division, cells })
@@ -178,7 +178,12 @@ fn outings(season: Season, team: TeamId) -> List<Outing> {
 
   for bye in season.rounds.byes {
     if bye.team != team { continue }
-    found.push(Outing { date: bye.date, round: bye.round, is_home: none, details: ["bye"] })
+    found.push(Outing {
+      date: season.day_off(bye),
+      round: bye.round,
+      is_home: none,
+      details: ["bye"],
+    })
   }
 
   // What has no date comes last.

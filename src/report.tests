@@ -1,5 +1,6 @@
 import ./helpers { Sketch, Small, day, edited_season, week }
 import ./planner
+import ./season { Bye }
 
 test "each match is printed once, under a date or as unresolved, and on both cards" (
   sketch: Sketch,
@@ -84,6 +85,16 @@ fn booked_matches(season: Season) -> List<(Date, Fixture)> {
   found.sorted_by(each => each.0)
 }
 
+fn free_day(season: Season, bye: Bye) -> Date? {
+  date = try bye.date
+  for fixture, status in season.statuses {
+    if fixture.home != bye.team and fixture.away != bye.team { continue }
+    if status == :booked(date) or status == :clashing(date) { return none }
+  }
+
+  date
+}
+
 fn expect_days(season: Season, printed: [List<Text>]) {
   league = season.league
   var expected = Map<Date, List<Text>>()
@@ -95,7 +106,7 @@ fn expect_days(season: Season, printed: [List<Text>]) {
   }
 
   for bye in season.rounds.byes {
-    date = bye.date else continue
+    date = free_day(season, bye) else continue
     team = league.teams[bye.team]
     expected.get_or_insert(date, []).push("D{team.division} round {bye.round + 1} Bye: {team.name}")
   }
@@ -126,7 +137,7 @@ fn expect_card(season: Season, id: TeamId, printed: [Text]) {
 
   byes = season.rounds.byes.filter(bye => bye.team == id)
   for bye in byes {
-    expected.push("{bye.date.map(dated) else "no date"} round {bye.round + 1} bye")
+    expected.push("{free_day(season, bye).map(dated) else "no date"} round {bye.round + 1} bye")
   }
 
   expect printed[1..].sorted() == expected.sorted()

@@ -103,6 +103,14 @@ pub fn Season.is_playing(self, team: TeamId, date: Date) -> Bool {
   @statuses.any((fixture, status) => fixture.involves(team) and status.held_date() == date)
 }
 
+// A bye's date, unless the team has since been given a match then.
+pub fn Season.day_off(self, bye: Bye) -> Date? {
+  claim result == if @is_day_off(bye) { bye.date } else { none }
+
+  date = try bye.date
+  if @is_playing(bye.team, date) { none } else { date }
+}
+
 pub spec fn Season.is_day_off(self, bye: Bye) -> Bool {
   bye.date is none or every fixture, status in @statuses {
     status.held_date() != bye.date or (fixture.home != bye.team and fixture.away != bye.team)
