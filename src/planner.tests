@@ -174,3 +174,22 @@ test "a shared ground isn't booked twice when one spelling of it was pasted in" 
   season.book(versus(league, "Fir", "Elm"), week(0))
   expect season.obstacle(versus(league, "Gorse", "Ash II"), week(0)) is some(:ground_taken(_))
 }
+
+fn longest_spell(season: Season) -> Int {
+  var longest = 0
+  for team in 0..season.league.teams.size {
+    played = venues(season, team)
+    while played.contains("H".repeat(longest + 1)) or played.contains("A".repeat(longest + 1)) {
+      longest += 1
+    }
+  }
+
+  longest
+}
+
+test "with three teams at every ground, rearranging doesn't lengthen a spell for nothing" {
+  set_time_limit(120s)
+  sharing = List.filled_by(48, team => (Int(team), team % 16))
+  season = plan(numbered_league([12, 12, 12, 12], 26, sharing))
+  expect season.missing().size == 112 and longest_spell(season) <= 5
+}
