@@ -153,9 +153,17 @@ fn unarranged(league: League) -> Season {
   book_rounds(with_derbies(league), drawn, calendar)
 }
 
-test "rearranging never leaves more matches without a date" (sketch: Sketch, seed: u16) {
+test "rearranging loses no match, and only lengthens a long spell to gain one" (
+  sketch: Sketch,
+  seed: u16,
+) {
+  set_time_limit(120s)
   league = sketch.league()
-  expect plan(league, seed).missing().size <= unarranged(league).missing().size
+  (before, after) = (unarranged(league), plan(league, seed))
+  expect after.missing().size <= before.missing().size
+  if after.missing().size == before.missing().size {
+    expect longest_spell(after) <= max(longest_spell(before), 2)
+  }
 }
 
 test "the opening draw is kept if it fits more matches in" {
