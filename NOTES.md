@@ -17,8 +17,8 @@
 ## Other rules
 - Names ignore case, spacing, invisible characters, and the style of a quote or a dash. No two teams in the league may have the same name.
 - A division with fewer rounds than there are playing dates may skip dates. With too few dates, its last rounds get none, and their byes are shown with no date.
-- Removing a clash counts for more than shortening a spell. A bye doesn't end a spell.
-- In a league of up to 500 matches, the opening draw is kept if it gives more matches a date than the rearranged one does.
+- Giving a match a date counts for more than shortening a spell. A bye doesn't end a spell.
+- The opening draw is kept if it gives more matches a date than the rearranged one does, or as many with a shorter longest spell. Two in a row counts as no worse than one.
 - Return matches are kept in the other half of the season where that costs little.
 - A match that can't have its round's date moves to another playing date, and keeps its round's number. Up to three others may move to make room.
 - A derby may be on a day that isn't a playing date. Of two derbies that clash, the first in the file wins.

@@ -86,8 +86,9 @@ that a bye, or any match but a derby, gets a date.
   edited.
 - The search for short spells and few clashes. On generated leagues, its score agrees with a plain count
   and ends no worse than the opening draw's, and no match but a derby is left out while a playing date is
-  free for it, other than a bye's. In a league of up to 500 matches, rearranging never leaves more of
-  them without a date. It may lengthen a spell to remove a clash.
+  free for it, other than a bye's. Rearranging never leaves more matches without a date, and only makes
+  the longest spell longer, beyond two in a row, if that fits more of them in.
 
 That search isn't exhaustive, so another seed may fit in a match that's listed as unresolved. On four
-cores it takes under a second for 40 teams, and about 7 seconds for 8 divisions of 20.
+cores it takes under a second for 40 teams, and about 8 seconds for 8 divisions of 20, or about 20 if
+that many teams are so short of grounds that hundreds of matches can't be fitted in.

@@ -1,6 +1,6 @@
 // Finds other playing dates for the matches of a new season that can't have their round's.
 import time { Date }
-import ./league { Fixture, TeamId }
+import ./league { Fixture }
 import ./season { Season }
 
 // A match, with the date of its round if that has one.
@@ -87,21 +87,9 @@ fn candidate_dates(season: Season, wish: Wish) -> List<Date> {
   var dates = season.league.playing_dates.keys().filter(date => not bye_dates.has(date)).sorted()
   if wish.date is some(wanted) { dates.sort_by(date => time.days_between(wanted, date).abs()) }
 
-  (hosts, guests) = (venues_of(season, wish.fixture.home), venues_of(season, wish.fixture.away))
+  (hosts, guests) = (season.venues_of(wish.fixture.home), season.venues_of(wish.fixture.away))
   dates.sort_by_int(date => excess_spell(hosts, date, true) + excess_spell(guests, date, false))
   dates
-}
-
-// The date of each of a team's matches, in order, and whether it's at home.
-fn venues_of(season: Season, team: TeamId) -> List<(Date, Bool)> {
-  var venues = List<(Date, Bool)>()
-  for fixture, status in season.statuses {
-    if fixture.involves(team) and status is :booked(date) {
-      venues.push((date, fixture.home == team))
-    }
-  }
-
-  venues.sorted()
 }
 
 // How far past two in a row a team would be, with one more match on this date.

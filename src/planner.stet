@@ -8,9 +8,6 @@ import ./scoring { Scorer }
 import ./season { Rounds, Season, are_apart, have_four_teams, is_allowed }
 import ./timetable { Calendar, Timetable }
 
-// In a larger league, fitting in the opening draw's many clashes can take as long as the search.
-const max_matches_to_compare = 500
-
 // The same league and seed always give the same season.
 pub fn plan(league: League, seed: Int = 1) -> Season {
   proved require league.has_every_division()
@@ -37,12 +34,27 @@ pub fn plan(league: League, seed: Int = 1) -> Season {
   timetables = arrange(drawn, Scorer(league, derbies, calendar), calendar, seed)
   arranged = book_rounds(derbies_only, timetables, calendar)
   is_full = arranged.missing().all(fixture => league.derbies.has(fixture))
-  if is_full or league.fixtures().size > max_matches_to_compare { return arranged }
+  if is_full and excess_spell(arranged) == 0 { return arranged }
 
-  // The search only counts clashes on the rounds' own dates. So in a crowded season, the opening
-  // draw may end up with more matches fitted in.
+  // The search only sees the rounds' own dates. So in a crowded season, the opening draw may end up
+  // with more matches fitted in, or with shorter spells.
   unarranged = book_rounds(derbies_only, drawn, calendar)
-  if unarranged.missing().size < arranged.missing().size { unarranged } else { arranged }
+  if is_better(unarranged, arranged) { unarranged } else { arranged }
+}
+
+fn is_better(a: Season, b: Season) -> Bool {
+  (a.missing().size, excess_spell(a)) < (b.missing().size, excess_spell(b))
+}
+
+// How far past two in a row the longest spell at home or away goes.
+fn excess_spell(season: Season) -> Int {
+  var excess = 0
+  for team in 0..season.league.teams.size {
+    venues = season.venues_of(team)
+    for spell in venues.chunks_by(venue => venue.1) { excess = max(excess, spell.size - 2) }
+  }
+
+  excess
 }
 
 // A derby that was refused stays without a date. Any other match gets a second chance.

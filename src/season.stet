@@ -209,3 +209,15 @@ pub fn Season.missing(self) -> List<Fixture> {
 
   @league.fixtures().filter(fixture => @date_of(fixture) is none)
 }
+
+// The date of each of a team's matches, in order, and whether it's at home.
+pub fn Season.venues_of(self, team: TeamId) -> List<(Date, Bool)> {
+  var venues = List<(Date, Bool)>()
+  for fixture, status in @statuses {
+    if fixture.involves(team) and status is :booked(date) {
+      venues.push((date, fixture.home == team))
+    }
+  }
+
+  venues.sorted()
+}
