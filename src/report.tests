@@ -1,4 +1,4 @@
-import ./helpers { Sketch, Small, day, edited_season, week }
+import ./helpers { Sketch, Small, day, edited_season, small_league, versus, week }
 import ./planner
 import ./season { Bye }
 
@@ -213,3 +213,12 @@ fn expected_complaint(season: Season, fixture: Fixture) -> Text? {
 
 expect longest_spell([]) == 0
 expect longest_spell([true, false, false, false, true, true]) == 3
+
+test "a match that's postponed from the last date isn't told that no date is free" {
+  league = small_league()
+  fixture = versus(league, "Ash", "Birch")
+  var season = Season(league)
+  season.call_off(fixture, week(7))
+  expect season.obstacle(fixture, week(6)) is none
+  expect not problem(season, fixture, week(0)).contains("No makeup date is free")
+}
