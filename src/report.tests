@@ -222,3 +222,19 @@ test "a match that's postponed from the last date isn't told that no date is fre
   expect season.obstacle(fixture, week(6)) is none
   expect not problem(season, fixture, week(0)).contains("No makeup date is free")
 }
+
+test "if no makeup date is said to be free, none can be booked" (
+  sketch: Sketch,
+  seed: u16,
+  today: Small,
+) {
+  league = sketch.league()
+  season = edited_season(league, seed)
+  for fixture in season.missing() {
+    if not problem(season, fixture, week(today)).contains("No makeup date is free") { continue }
+    for date in league.playing_dates.union(league.spare_dates) {
+      var trial = copy season
+      expect makeup.rebook(edit trial, fixture, date, week(today)) fails _
+    }
+  }
+}
