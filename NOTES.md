@@ -11,7 +11,7 @@
 3. With an odd number of teams, everyone gets the same number of byes. In a new season, a team has no match in the round of its bye, or on its date.
 4. Nobody is sent to a closed ground, or asked to play on a blocked date.
 5. A new season has each derby on its day, or lists it as unresolved. It's never put on another day.
-6. A makeup date that's offered can really be booked, and no free one is left out.
+6. A makeup date that's offered can really be booked, and no free playing or spare date is left out, from today on and after the one that was lost.
 7. Postponing or rebooking one match never changes the date of another.
 
 ## Other rules
