@@ -238,3 +238,11 @@ test "if no makeup date is said to be free, none can be booked" (
     }
   }
 }
+
+test "a derby that lost its day to another derby says so" {
+  league = small_league(below: "derby: Deal v Ash on {week(2)}\nderby: Ash v Birch on {week(2)}")
+  var season = Season(league)
+  season.book(versus(league, "Birch", "Cedar"), week(2))
+  season.book(versus(league, "Deal", "Ash"), week(2))
+  expect problem(season, versus(league, "Ash", "Birch"), week(0)).contains("Deal v Ash")
+}
