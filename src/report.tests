@@ -246,3 +246,33 @@ test "a derby that lost its day to another derby says so" {
   season.book(versus(league, "Deal", "Ash"), week(2))
   expect problem(season, versus(league, "Ash", "Birch"), week(0)).contains("Deal v Ash")
 }
+
+test "calling off the matches that are named as in the way frees the date" (
+  sketch: Sketch,
+  seed: u16,
+) {
+  league = sketch.league()
+  season = edited_season(league, seed)
+  for fixture in season.missing() {
+    date = match season.statuses.get(fixture) {
+      some(:clashing(held)) => held
+      none => league.derbies.get(fixture) else continue
+      else => continue
+    }
+
+    if league.blocked_dates.has(date) or league.is_closed(league.ground_of(fixture), date) {
+      continue
+    }
+
+    words = problem(season, fixture, week(0)).replace(",", " ").replace(".", " ")
+    var cleared = copy season
+    for other, status in season.statuses {
+      if words.contains(" {league.title(other)} ") {
+        expect status.held_date() == date
+        makeup.postpone(edit cleared, other)
+      }
+    }
+
+    expect cleared.obstacle(fixture, date) is none
+  }
+}
