@@ -24,6 +24,7 @@
 - A derby may be on a day that isn't a playing date. Of two derbies that clash, the first in the file wins.
 - A derby may be postponed and rebooked. It's then listed as unresolved until its `derby:` line is changed or removed.
 - For a match with no date, the report shows the first three playing dates on which both teams are free, and what's in the way.
+- Where other matches are in the way, the report names them all. A `rebook` that's refused names one.
 - `rebook` takes any free day, even one that isn't a playing or a spare date.
 - Postponing frees the teams and the ground for other makeups that day. If the ground is unfit, add a `closed:` line too.
 - Of two rows in the season file that clash, the earlier keeps the date. The later is listed as unresolved, and nothing new is booked over it until it's postponed or rebooked.

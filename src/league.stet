@@ -111,3 +111,7 @@ pub fn League.title(self, fixture: Fixture) -> Text {
 }
 
 pub fn Fixture.involves(self, team: TeamId) -> Bool { @home == team or @away == team }
+
+pub fn Fixture.shares_team_with(self, other: Fixture) -> Bool {
+  @involves(other.home) or @involves(other.away)
+}

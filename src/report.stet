@@ -277,7 +277,17 @@ fn causes(season: Season, fixture: Fixture) -> Text {
 // The end of a sentence about a date. It's empty if the match could be played then.
 fn but_clause(season: Season, fixture: Fixture, date: Date) -> Text {
   obstacle = season.obstacle(fixture, date) else return ""
-  ", but {obstacle_text(season.league, fixture, obstacle)}"
+  var obstacles: List<Obstacle> = [obstacle]
+
+  // Every match in the way is named, since moving just one of them wouldn't free the date.
+  if obstacle is :team_busy(_) | :ground_taken(_) {
+    obstacles = season.rivals(fixture, date).map(other => {
+      if other.shares_team_with(fixture) { Obstacle.team_busy(other) } else { :ground_taken(other) }
+    })
+  }
+
+  reasons = obstacles.map(reason => obstacle_text(season.league, fixture, reason))
+  ", but {reasons.join(", and ")}"
 }
 
 pub fn objection_text(league: League, fixture: Fixture, objection: Objection) -> Text {

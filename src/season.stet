@@ -154,6 +154,19 @@ pub fn Season.obstacle(self, fixture: Fixture, date: Date) -> Obstacle? {
   none
 }
 
+// The other matches that hold one of the fixture's teams, or its ground, on that date.
+pub fn Season.rivals(self, fixture: Fixture, date: Date) -> List<Fixture> {
+  var found = List<Fixture>()
+  for other, status in @statuses {
+    if status.held_date() != date or other == fixture { continue }
+    if other.shares_team_with(fixture) or @league.ground_of(other) == @league.ground_of(fixture) {
+      found.push(other)
+    }
+  }
+
+  found.sorted_by(other => (other.home, other.away))
+}
+
 // Gives the fixture this date in place of any that it had, or fails with the Obstacle.
 pub fn Season.book(edit self, fixture: Fixture, date: Date) {
   claim succeeds == (old self).is_free(fixture, date)
