@@ -59,8 +59,11 @@ was lost). A match that couldn't be fitted in has no date.
 - Each pair in a division has one date at each home, or that match is on the unresolved list.
 - That list has just the matches without a date and the derbies on the wrong day. Each gets a paragraph
   under UNRESOLVED, and so does each division with unequal byes.
-- Unless they fail with code 2 or 3, `make` and `show` print the whole report, and exit with 1 if
-  there's any such match or division, and with 0 if there's none.
+- Once the command line has been accepted, a command that's refused, or can't read or save a file,
+  exits with 2.
+- Unless they fail with code 2 or 3, `make` and `show` print a report that ends with those paragraphs,
+  and exit with 1 if there's any such match or division, and with 0 if there's none.
+- `make` saves no season but the one that it has made for printing.
 - The makeup dates are exactly the free playing and spare dates from today on, earliest first, leaving
   out those up to the date that the match was postponed from. Rebooking a match without a date accepts
   each of them.
@@ -82,6 +85,9 @@ that a bye, or any match but a derby, gets a date.
 **Only tested:**
 - Reading the league file, and reading and saving the season file (with crashes, and two commands at
   once).
+- Matching names to teams and grounds, and so which teams share a ground, and which match a command is
+  about. Two spellings that differ by a letter or a mark are two grounds, so check the shared ones at
+  the top of the report.
 - The printed words, dates, grounds and spells, which are compared with generated seasons, both new and
   edited.
 - The search for short spells and few clashes. On generated leagues, its score agrees with a plain count

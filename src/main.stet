@@ -70,6 +70,9 @@ fn main() -> u8 {
     }
   }
 
+  // A command that was refused, or couldn't read or save a file, never passes for one that worked.
+  claim if run failed _ { result == 2 }
+
   options = cli.read<Options>("fixtures") catch e { return cli.report(e) }
   outcome = run(options) catch e {
     io.print_error(match e {
@@ -132,6 +135,11 @@ fn local_date() -> Date {
 
 fn make(league: League, options: Make) -> Season {
   proved require league.has_every_division()
+
+  // The season that's saved is the one that's printed.
+  claim if succeeds {
+    every season_file.encode(saved) returned _ { identical(saved, result) }
+  }
 
   season = planner.plan(league, options.seed)
   if options.save is some(file) {
