@@ -4,6 +4,10 @@
 - **What does "at once" mean?** The spec has dates but no kick-off times, so it's taken as the same day. A ground holds one match a day.
 - **Is a bye a round off or a day off?** It's taken as a round that the team sits out. A new season leaves that day free too, but a makeup may use it. While the team has a derby or a makeup on that day, its bye is shown with no date.
 - **Which wins when a derby is set for a blocked date, or for a day when its ground is closed?** Neither. The derby gets no date, and is listed as unresolved.
+- **Should a new season use a bye's date as a last resort?** It doesn't. So in a crowded season a match can be listed as unresolved with a playing date among its makeup dates, which `rebook` then accepts.
+- **May a makeup come before the date that was lost?** Such dates aren't offered, but `rebook` accepts them. Offering them would help when a match is called off weeks ahead.
+- **Should a # later in a line begin a comment?** It doesn't, so that a ground can be called Pitch #2. But `team: Ash at Mill Lane # shared` then names a different ground from Mill Lane, and both may be booked on one day.
+- **With too few dates, should the byes that have dates be equal too?** They needn't be. Everyone has two byes, counting those in rounds that have no date.
 
 ## Rules that must always hold
 1. Each pair in a division meets exactly once at each home, or the missing match is listed.
