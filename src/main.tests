@@ -214,3 +214,95 @@ test "a team isn't shown with a bye on the day of its makeup" with scenarios {
     expect run_command("show {both}").stdout.contains("Bye: Ash")
   })
 }
+
+test "a note after a ground's name doesn't get the ground booked twice" with scenarios {
+  league = """
+    dates: 2027-09-04, 2027-09-11
+    spare: 2027-09-18
+    division: One
+    team: Ash at Mill Lane
+    team: Birch at The Rec
+    division: Two
+    team: Cedar at Mill Lane # shared with Ash
+    team: Deal at Seaside
+    derby: Ash v Birch on 2027-09-04
+    """
+  expected = """
+    4 of 4 matches have a date.
+    Mill Lane is shared by Ash and Cedar.
+
+    BY DATE
+
+    Sat 2027-09-04
+      One  round 1  Ash v Birch   Mill Lane
+      Two  round 1  Deal v Cedar  Seaside
+
+    Sat 2027-09-11
+      One  round 2  Birch v Ash   The Rec
+      Two  round 2  Cedar v Deal  Mill Lane
+
+    BY TEAM
+
+    """
+  with_tool(() => {
+    write_file("league", league)
+    made = run_command("make league --seed 2 --today 2027-09-01 --save noted")
+    expect made.exit_code == 0 and made.stdout.starts_with(expected)
+
+    write_file("league", league.replace(" # shared with Ash", ""))
+    expect run_command("make league --seed 2 --today 2027-09-01 --save plain") == made
+    expect read_file("noted") == read_file("plain")
+  })
+}
+
+test "every kind of line may have a comment, and a name may have a number" with scenarios {
+  league = """
+    #2 in our series of seasons
+    dates: 2027-09-04, 2027-09-11 # Saturdays
+    spare: 2027-09-18, 2027-09-25, 2027-10-02#, 2027-10-09
+    blocked: 2027-09-25 #cup day
+    division: One # the only one
+    team: Ash #1 at Pitch #1 # they train at the school
+    team: Birch at Pitch #2 # muddy
+    closed: Pitch #2 on 2027-09-11, 2027-09-18 # work on the drains
+    derby: Ash #1 v Birch on 2027-09-04 #
+    """
+  season = "round,date,home,away,status\n1,2027-09-04,Ash #1,Birch,\n2,2027-09-11,Birch,Ash #1,\n"
+  expected = """
+    1 of 2 matches have a date.
+
+    BY DATE
+
+    Sat 2027-09-04
+      One  round 1  Ash #1 v Birch  Pitch #1
+
+    BY TEAM
+
+    Ash #1 (One): 1 home, 0 away, longest spell 1
+      Sat 2027-09-04  round 1  home  Birch  Pitch #1
+      no date         round 2  away  Birch  Pitch #2
+
+    Birch (One): 0 home, 1 away, longest spell 1
+      Sat 2027-09-04  round 1  away  Ash #1  Pitch #1
+      no date         round 2  home  Ash #1  Pitch #2
+
+    UNRESOLVED
+
+    Birch v Ash #1 (One) is down for Sat 2027-09-11, but Pitch #2 is closed.
+      Makeup dates:
+        Sat 2027-10-02
+
+    """
+  with_tool(() => {
+    write_file("league", league)
+    write_file("season", season)
+    expect run_command("show {both}") == CommandResult { exit_code: 1, stdout: expected }
+  })
+}
+
+test "what's left of a line before its comment is refused as usual" with scenarios {
+  with_tool(() => {
+    write_file("league", pair + "team: Eagles #A at Hill Top")
+    expect run_command("make league") == refused("league, line 7: expected team: NAME at GROUND")
+  })
+}
