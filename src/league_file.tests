@@ -159,3 +159,56 @@ test "two teams share a ground just when its names read the same" (letters: List
   expect league.teams[1].ground == league.teams[0].ground
   expect (league.teams[2].ground == league.teams[0].ground) == (one == other)
 }
+
+// A comment may hold anything but the end of a line, even what would mean something outside it.
+const note_words: List<Text> = [
+  "#",
+  "#2",
+  "7",
+  " ",
+  "\t",
+  "\u{1b}",
+  " at Hill Top",
+  " on 2027-09-11",
+  ", 2027-10-09",
+  ":",
+  "é",
+]
+
+// What may stand between a line and its comment's words. None of these has a digit after the #.
+const note_openings: List<Text> = ["# ", " # ", "\t#x", "\u{a0}#\u{663}", "## ", " #-"]
+
+test "comments change neither the league that's read nor the mistake that's reported" (seed: u16) {
+  var rng = random.new(seed)
+  last_line = each("", "team: Fir #1 at Pitch #10", "team: Fir", "closed: The Rec on", "Fir")
+  var plain = "", noted = ""
+  for line in "{sample}\n{last_line}".split('\n') {
+    plain += "{line}\n"
+    noted += line
+    match rng.below(4) {
+      0 => {}
+      1 => noted += "#"
+      else => {
+        noted += note_openings[rng.below(note_openings.size)]
+        for _ in 0..rng.below(4) { noted += note_words[rng.below(note_words.size)] }
+      }
+    }
+
+    noted += if rng.chance(0.5) { "\n" } else { "\r\n" }
+  }
+
+  expect mistake_in(noted) == mistake_in(plain)
+  if mistake_in(plain) is none { expect parse(noted) == parse(plain) }
+}
+
+test "a # before a digit is part of a name, unless it begins the line" {
+  digit = each(0..10)
+  league = parse("""
+    {sample}
+    #{digit} team: Gorse at The Common
+     \t#{digit} team: Holt at School Field
+    team: #{digit} Fir at Field #{digit}#{digit}b # muddy #{digit}
+    """)
+  expect league.teams[4..] == [Team { name: "#{digit} Fir", division: 1, ground: 3 }]
+  expect league.grounds[3] == "Field #{digit}#{digit}b"
+}
