@@ -11,6 +11,7 @@ None.
 5. A new season has each derby on its day, or lists it as unresolved. It's never put on another day.
 6. A makeup date that's offered can really be booked, and no free playing or spare date from today on is left out, other than the one that was lost.
 7. Postponing or rebooking one match never changes the date of another.
+8. Adding a comment to a line of the league file changes nothing that's printed or saved.
 
 ## Other rules
 - "At once" means on the same day, so a ground holds one match a day.

@@ -28,7 +28,7 @@ command was refused or a file couldn't be read or saved, and 3 if output was los
 
 ## The league file
 
-[examples/league.txt](examples/league.txt) is one to start from. A line that begins with # is a comment.
+[examples/league.txt](examples/league.txt) is one to start from.
 
 | Line | Meaning |
 |-|-|
@@ -42,6 +42,14 @@ command was refused or a file couldn't be read or saved, and 3 if output was los
 
 DATES is one or more of these, with commas between: a day (`2027-09-04`), every day of a period
 (`2027-12-20 to 2028-01-02`), or every seventh day (`2027-09-04 to 2028-04-29 weekly`).
+
+On any line, a `#` begins a comment that runs to the end of the line, unless a digit (0 to 9) comes
+directly after it. So `Pitch #2 # muddy` is the ground `Pitch #2`. A line that begins with `#` is a
+comment whatever follows. The season file and the command line have no comments.
+
+**A name can only have a `#` directly before a digit.** `team: Eagles #A at Hill Top` is refused, and
+`Pitch #A` and `Pitch # 2` are both the ground `Pitch`. Put a space after a comment's `#`, since
+`Mill Lane #2nd team` is another ground than `Mill Lane`.
 
 ## The season file
 
@@ -83,7 +91,7 @@ a paragraph is worded. They're about commands that finish, and don't rule out a 
 that a bye, or any match but a derby, gets a date.
 
 **Only tested:**
-- Reading the league file, and reading and saving the season file (with crashes, and two commands at
+- Reading the league file and its comments, and reading and saving the season file (with crashes, and two commands at
   once).
 - Matching names to teams and grounds, and so which teams share a ground, and which match a command is
   about. Two spellings that differ by a letter or a mark are two grounds, so check the shared ones at

@@ -15,8 +15,8 @@ pub fn parse(text: Str) -> League {
 
   var league = League {}
   for index, raw_line in text.trim_prefix("\u{feff}").lines() {
-    line = unicode.trim(raw_line)
-    if line.is_empty() or line.starts_with("#") { continue }
+    line = unicode.trim(without_comment(raw_line))
+    if line.is_empty() { continue }
     add_line(edit league, line.replace("\t", " ")) catch e {
       fail Mistake { line: index + 1, message: e.message }
     }
@@ -24,6 +24,16 @@ pub fn parse(text: Str) -> League {
 
   if what_is_lacking(league) is some(message) { fail Mistake { line: none, message } }
   league
+}
+
+// A # begins a comment, unless it's before a digit and not first on its line, as in Pitch #2.
+fn without_comment(line: Str) -> Str {
+  if unicode.trim(line).starts_with("#") { return "" }
+  for at, byte in line.bytes {
+    if byte == '#' and line.get(at + 1) is not some('0'..='9') { return line[..at] }
+  }
+
+  line
 }
 
 fn what_is_lacking(league: League) -> Text? {
