@@ -21,7 +21,9 @@ Build it with `stet build`, which writes the program to tmp/main.
 - `rebook` gives a date to a match that's postponed, clashing or without one.
 - `show` prints a saved season. If you've added a closure since, say, it lists the matches hit by it.
 
-Makeups can't be in the past. Leave out `--today` to go by the computer's date.
+The makeup dates are the free playing and spare dates from today on, so a match can be brought forward.
+The date that it was postponed from isn't offered, but `rebook` accepts it. Leave out `--today` to go
+by the computer's local date.
 
 The exit code is 0 if all is well, 1 if `make` or `show` lists something as unresolved, 2 if the
 command was refused or a file couldn't be read or saved, and 3 if output was lost.
@@ -72,9 +74,9 @@ was lost). A match that couldn't be fitted in has no date.
 - Unless they fail with code 2 or 3, `make` and `show` print a report that ends with those paragraphs,
   and exit with 1 if there's any such match or division, and with 0 if there's none.
 - `make` saves no season but the one that it has made for printing.
-- The makeup dates are exactly the free playing and spare dates from today on, earliest first, leaving
-  out those up to the date that the match was postponed from. Rebooking a match without a date accepts
-  each of them.
+- The makeup dates are exactly the free playing and spare dates from today on, earliest first, other
+  than the date that the match was postponed from. Rebooking a match without a date accepts each of
+  them, and that date too if it's free and hasn't passed.
 - Any match that has a date can be postponed, and the date that it lost is kept.
 - Postponing or rebooking a match changes no other match, no round and no bye.
 

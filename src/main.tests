@@ -306,3 +306,46 @@ test "what's left of a line before its comment is refused as usual" with scenari
     expect run_command("make league") == refused("league, line 7: expected team: NAME at GROUND")
   })
 }
+
+test "dates before the lost one are offered, and the lost one can still be booked" with scenarios {
+  league = """
+    dates: 2027-09-04 to 2027-10-16 weekly
+    spare: 2027-09-29, 2027-10-23
+    blocked: 2027-10-02
+    division: One
+    team: Ash at Mill Lane
+    team: Birch at The Rec
+    closed: Mill Lane on 2027-09-25
+    """
+  season = "round,date,home,away,status\n1,2027-09-18,Birch,Ash,\n2,2027-10-16,Ash,Birch,\n"
+  offer = """
+    Ash v Birch (One) was postponed from Sat 2027-10-16.
+      Makeup dates:
+        Sat 2027-09-11, Wed 2027-09-29, Sat 2027-10-09, Sat 2027-10-23
+
+    """
+  date = each("2027-09-11", "2027-10-16")
+  with_tool(() => {
+    write_file("league", league)
+    write_file("season", season)
+    expect run_command("postpone league season Ash Birch --today 2027-09-11")
+      == CommandResult { stdout: offer }
+    expect run_command("show league season --today 2027-09-11").stdout.ends_with(offer)
+    expect run_command("rebook league season Ash Birch {date} --today 2027-09-11")
+      == CommandResult { stdout: "Ash v Birch is now on Sat {date}.\n" }
+    expect run_command("show league season").exit_code == 0
+  })
+}
+
+test "with only the lost date free, no makeup date is offered" with scenarios {
+  offer = """
+    Ash v Birch (One) was postponed from Sat 2027-09-11.
+      No makeup date is free. Try adding "spare:" dates.
+
+    """
+  with_tool(() => {
+    write_file("league", pair.replace("spare: 2027-09-18, 2027-09-25\n", ""))
+    _ = run_command("make league --save season")
+    expect run_command("postpone {both} Ash Birch") == CommandResult { stdout: offer }
+  })
+}

@@ -39,13 +39,14 @@ pub fn rebook(edit season: Season, fixture: Fixture, date: Date, today: Date) {
   season.book(fixture, date) catch obstacle { fail Objection.not_free(date, obstacle) }
 }
 
-// The playing and spare dates on which the match could still be played, earliest first.
+// The playing and spare dates on which the match could still be played, earliest first. The date
+// that it was postponed from isn't offered, though `rebook` accepts it.
 pub fn dates_for(season: Season, fixture: Fixture, today: Date) -> List<Date> {
   claim every date: Date {
     result.has(date)
       == ((season.league.playing_dates.has(date) or season.league.spare_dates.has(date))
         and date >= today
-        and (season.statuses.get(fixture) is not some(:postponed(lost)) or date > lost)
+        and season.statuses.get(fixture) != :postponed(date)
         and season.is_free(fixture, date))
   }
 
@@ -60,12 +61,12 @@ pub fn dates_for(season: Season, fixture: Fixture, today: Date) -> List<Date> {
         == (not _rest.has(day)
           and (season.league.playing_dates.has(day) or season.league.spare_dates.has(day))
           and day >= today
-          and (season.statuses.get(fixture) is not some(:postponed(lost)) or day > lost)
+          and season.statuses.get(fixture) != :postponed(day)
           and season.is_free(fixture, day))
     }
 
     if date < today { continue }
-    if season.statuses.get(fixture) is some(:postponed(lost)) and date <= lost { continue }
+    if season.statuses.get(fixture) == :postponed(date) { continue }
     if season.obstacle(fixture, date) is none { dates.push(date) }
   }
 

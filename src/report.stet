@@ -239,11 +239,6 @@ pub fn problem(season: Season, fixture: Fixture, today: Date) -> Text {
 fn makeup_offer(season: Season, fixture: Fixture, today: Date) -> Text {
   dates = makeup.dates_for(season, fixture, today).map(date_text)
   if dates.is_empty() {
-    // Earlier dates aren't offered, but they may be free.
-    if season.statuses.get(fixture) is some(:postponed(lost)) and lost >= today {
-      return "  No later date is free. Try adding \"spare:\" dates, or rebook it for an earlier day.\n"
-    }
-
     return "  No makeup date is free. Try adding \"spare:\" dates.\n"
   }
 

@@ -221,9 +221,10 @@ test "a match that's postponed from the last date isn't told that no date is fre
   season.call_off(fixture, week(7))
   expect season.obstacle(fixture, week(6)) is none
   expect not problem(season, fixture, week(0)).contains("No makeup date is free")
+  expect problem(season, fixture, week(6)).ends_with("  Makeup dates:\n    {dated(week(6))}\n")
 }
 
-test "if no makeup date is said to be free, none can be booked" (
+test "the dates that are offered are those that can be booked, but for the one that was lost" (
   sketch: Sketch,
   seed: u16,
   today: Small,
@@ -231,10 +232,20 @@ test "if no makeup date is said to be free, none can be booked" (
   league = sketch.league()
   season = edited_season(league, seed)
   for fixture in season.missing() {
-    if not problem(season, fixture, week(today)).contains("No makeup date is free") { continue }
-    for date in league.playing_dates.union(league.spare_dates) {
+    var bookable = List<Text>()
+    for date in league.playing_dates.union(league.spare_dates).keys().sorted() {
       var trial = copy season
-      expect makeup.rebook(edit trial, fixture, date, week(today)) fails _
+      makeup.rebook(edit trial, fixture, date, week(today)) catch _ { continue }
+      if season.statuses.get(fixture) != :postponed(date) { bookable.push(dated(date)) }
+    }
+
+    lines = paragraphs_in(problem(season, fixture, week(today)))[0]
+    if lines.find("Makeup dates:") is some(at) {
+      expect not bookable.is_empty() and lines[at + 1..].join(", ") == bookable.join(", ")
+      expect not lines.any(line => line.starts_with("No makeup date"))
+    } else {
+      expect bookable.is_empty()
+      expect lines.last() == "No makeup date is free. Try adding \"spare:\" dates."
     }
   }
 }
