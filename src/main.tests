@@ -349,3 +349,69 @@ test "with only the lost date free, no makeup date is offered" with scenarios {
     expect run_command("postpone {both} Ash Birch") == CommandResult { stdout: offer }
   })
 }
+
+test "a season that was edited in a spreadsheet is read, and saved tidily" with scenarios {
+  league = """
+    dates: 2027-09-04 to 2027-10-09 weekly
+    spare: 2027-10-16
+    division: One
+    team: Ash at Mill Lane
+    team: Birch at The Rec
+    team: Cedar at Hill Top
+    """
+  season = """
+    round,date,home,away,status
+    ,,,,
+    1,2027-09-04,Ash,Birch,
+    1,2027-09-04,Cedar,,Bye
+    2,2027-09-11,Birch,Cedar,Postponed
+    2,2027-09-11,Ash,,BYE
+    {" , , , , "}
+    3,2027-09-18,Cedar,Ash,
+    3,2027-09-18,Birch,,Bye
+    4,2027-09-25,Birch,Ash,
+    4,2027-09-25,Cedar,,bye
+    5,2027-10-02,Cedar,Birch,
+    5,2027-10-02,Ash,,bye
+    6,2027-10-09,Ash,Cedar,
+    6,2027-10-09,Birch,,bye
+    ,,,,
+
+    """
+  offer = """
+    Cedar v Ash (One) was postponed from Sat 2027-09-18.
+      Makeup dates:
+        Sat 2027-09-11, Sat 2027-10-16
+
+    """
+  saved = """
+    round,date,home,away,status
+    1,2027-09-04,Ash,Birch,
+    1,2027-09-04,Cedar,,bye
+    2,2027-09-11,Birch,Cedar,postponed
+    2,2027-09-11,Ash,,bye
+    3,2027-09-18,Cedar,Ash,postponed
+    3,2027-09-18,Birch,,bye
+    4,2027-09-25,Birch,Ash,
+    4,2027-09-25,Cedar,,bye
+    5,2027-10-02,Cedar,Birch,
+    5,2027-10-02,Ash,,bye
+    6,2027-10-09,Ash,Cedar,
+    6,2027-10-09,Birch,,bye
+
+    """
+  with_tool(() => {
+    write_file("league", league)
+    write_file("season", season)
+    expect run_command("postpone {both} Cedar Ash") == CommandResult { stdout: offer }
+    expect read_file("season") == saved
+  })
+}
+
+test "a row that lacks a team is refused at its line, which counts empty rows" with scenarios {
+  season = "round,date,home,away,status\n1,2027-09-04,Birch,Ash,\n,,,,\n2,2027-09-11,Ash,,\n"
+  with_tool(() => {
+    write_file("season", season)
+    expect run_command("show {both}") == refused("season, line 4: a team's name is missing")
+  })
+}
