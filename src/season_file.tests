@@ -1,3 +1,4 @@
+import random
 import ./helpers { Sketch, edited_season, small_league, versus, week }
 import ./planner
 
@@ -70,4 +71,67 @@ fn mistake_in(text: Str) -> Mistake? {
   league = small_league()
   _ = decode(league, text) catch e { return e }
   none
+}
+
+const empty_rows: List<Text> = [",,,,", " , ,  , , ", `"",""," ","",""`, ",\u{a0},,\t,"]
+
+// The rows with empty ones among them, even above the header, and each status in any case.
+fn untidy(rows: [Str], edit rng: random.Rng) -> List<Text> {
+  var lines = List<Text>()
+  for at, row in rows {
+    while rng.chance(0.3) { lines.push(empty_rows[rng.below(empty_rows.size)]) }
+    (start, some(status)) = row.cut_last(',') else panic("a row has five cells")
+    var line = "{start},"
+    for letter in status.bytes {
+      line.push_char(Char(if at > 0 and rng.chance(0.5) { letter.upper_ascii() } else { letter }))
+    }
+
+    lines.push(line)
+  }
+
+  while rng.chance(0.3) { lines.push(empty_rows[rng.below(empty_rows.size)]) }
+  lines
+}
+
+test "empty rows and the case of a status never change the season that's read" (
+  sketch: Sketch,
+  seed: u16,
+) {
+  var rng = random.new(seed)
+  league = sketch.league()
+  tidy = encode(edited_season(league, seed))
+  edited = untidy(tidy.lines(), edit rng).join(each("\n", "\r\n"))
+  (expected, loaded) = (decode(league, tidy), decode(league, each("", "\u{feff}") + edited))
+  expect loaded.statuses == expected.statuses and loaded.rounds == expected.rounds
+  expect encode(loaded) == encode(expected)
+}
+
+test "a mistake's line counts the empty rows above it" (seed: u16) {
+  var rng = random.new(seed)
+  rows: List<Str> = [header.trim(), "1,,Ash,Birch,"]
+  (at, bad_row) = (each(0..=2), each("2,,Ash,Fir,", "2,,Ash,,", "2,,Ash,Deal,,"))
+  lines = untidy(rows.first_items(at) + [bad_row], edit rng)
+  expect mistake_in(lines.join("\n"))?.line == lines.find(bad_row).map(index => index + 1)
+}
+
+test "a row that lacks a team says so, whatever else is wrong, unless its status is unknown" {
+  (round, date) = (each("", "2", "x"), each("", "2027-09-04", "4/9/27"))
+  (home, away) = (each("", " ", "Ash", "Fir"), each("", "\u{a0}", "Deal", "Fir"))
+  status = each("", "Postponed", "BYE", "off")
+  cells = [round, date, home, away, status]
+  lacks_team = home.is_blank() or (away.is_blank() and status != "BYE")
+  mistake = mistake_in("{header}{cells.join(",")}")
+  if cells.all(cell => cell.is_blank()) {
+    expect mistake is none
+  } else if not lacks_team {
+    expect mistake?.message != "a team's name is missing"
+  } else if status == "off" {
+    expect mistake == Mistake { line: 2, message: "the status has to be empty, postponed or bye" }
+  } else {
+    expect mistake == Mistake { line: 2, message: "a team's name is missing" }
+  }
+}
+
+test "an empty row of another width is still refused" {
+  expect mistake_in(header + each(",,,", ",,,,,"))?.line == 2
 }
