@@ -12,6 +12,7 @@ None.
 6. A makeup date that's offered can really be booked, and no free playing or spare date from today on is left out, other than the one that was lost.
 7. Postponing or rebooking one match never changes the date of another.
 8. Adding a comment to a line of the league file changes nothing that's printed or saved.
+9. Empty rows and the case of a status never change the season that's read.
 
 ## Other rules
 - "At once" means on the same day, so a ground holds one match a day.
@@ -35,3 +36,5 @@ None.
 - Of two rows in the season file that clash, the earlier keeps the date. The later is listed as unresolved, and nothing new is booked over it until it's postponed or rebooked.
 - A match is at its home team's ground as the league file has it now, even if it has been played.
 - A season file that names an unknown team, or has a match twice, is refused. A match with no row is listed as missing, and byes that an edit has made unequal are listed too.
+- An empty row is skipped even above the header. Line numbers in messages still count it.
+- Any other row that lacks a team that it needs is refused with `a team's name is missing`, whatever else is wrong with it. But if its status is unknown too, the status is what's reported.

@@ -59,6 +59,9 @@ It's CSV with the columns `round,date,home,away,status`, and you may edit it if 
 form 2027-09-04. The status is empty, `bye` (with no away team), or `postponed` (with the date that
 was lost). A match that couldn't be fitted in has no date.
 
+The status ignores case, and is saved in lower case. A row of five cells that are all empty or only
+spaces, such as `,,,,`, is skipped, and is left out when the file is next saved.
+
 ## How sure is it?
 
 **Proved,** of any season as the program holds it:

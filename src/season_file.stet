@@ -1,6 +1,7 @@
 // The season file, which is CSV that the secretary may edit. Its columns are in README.md.
 import csv
 import time { Date }
+import unicode
 import ./draw { Round }
 import ./league { Fixture, League, TeamId }
 import ./league_file { Mistake }
@@ -94,15 +95,19 @@ pub fn decode(league: League, text: Str) -> Season {
 type BadRow { message: Text }
 
 fn read_rows(league: League, text: Str) -> List<Row> {
-  var reader = csv.named_reader(text, ',')
+  // The reader would take an empty row for the header, but it skips blank lines and counts them.
+  above = lines_above_header(text)
+  blanked = "\n".repeat(above) + text.split('\n').list()[above..].join("\n")
+  var reader = csv.named_reader(blanked, ',')
 
   // Any other column would be lost when the file is next saved.
   if reader.names != columns {
-    fail Mistake { line: 1, message: "expected the columns {columns.join(",")}" }
+    fail Mistake { line: above + 1, message: "expected the columns {columns.join(",")}" }
   }
 
   var rows = List<Row>(), seen = Set<Fixture>()
   while reader.next() {
+    if is_empty_row(reader.row) { continue }
     cells = reader.row.map(cell => csv.unescape_formula(cell.trim()))
     row = parse_row(league, cells, edit seen) catch e {
       fail Mistake { line: reader.line, message: e.message }
@@ -114,8 +119,31 @@ fn read_rows(league: League, text: Str) -> List<Row> {
   rows
 }
 
+fn lines_above_header(text: Str) -> Int {
+  var reader = csv.reader(text, ',')
+  while reader.next() {
+    if not is_empty_row(reader.row) { return reader.line - 1 }
+  }
+
+  0
+}
+
+// This is how a spreadsheet saves a row that was cleared.
+fn is_empty_row(cells: [Text]) -> Bool {
+  cells.size == columns.size and cells.all(cell => is_empty_cell(cell))
+}
+
+fn is_empty_cell(cell: Str) -> Bool { unicode.trim(cell).is_empty() }
+
 fn parse_row(league: League, cells: [Text], edit seen: Set<Fixture>) -> Row {
-  [round_cell, date_cell, home, away, status] = cells else panic("a row is as long as the header")
+  [round_cell, date_cell, home, away, status_cell] =
+    cells else panic("a row is as long as the header")
+  status = status_cell.lower_ascii()
+  if is_empty_cell(home) or (is_empty_cell(away) and status != "bye") {
+    check_status(status)  // It may be a misspelled bye, which needs no away team.
+    fail BadRow { message: "a team's name is missing" }
+  }
+
   (round, date) = (parse_round(round_cell), parse_date(date_cell))
   if status == "bye" {
     if round is none or not away.is_empty() {
@@ -137,11 +165,14 @@ fn parse_row(league: League, cells: [Text], edit seen: Set<Fixture>) -> Row {
     return Row { round, date, entry: :postponed(fixture) }
   }
 
-  if not status.is_empty() {
+  check_status(status)
+  Row { round, date, entry: :meeting(fixture) }
+}
+
+fn check_status(status: Str) {
+  if status is not ("" | "postponed" | "bye") {
     fail BadRow { message: "the status has to be empty, postponed or bye" }
   }
-
-  Row { round, date, entry: :meeting(fixture) }
 }
 
 fn parse_round(cell: Str) -> Round? {
