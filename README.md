@@ -101,6 +101,7 @@ that a bye, or any match but a derby, gets a date.
 - Matching names to teams and grounds, and so which teams share a ground, and which match a command is
   about. Two spellings that differ by a letter or a mark are two grounds, so check the shared ones at
   the top of the report.
+- That today is the computer's local date, if `--today` is left out.
 - The printed words, dates, grounds and spells, which are compared with generated seasons, both new and
   edited.
 - The search for short spells and few clashes. On generated leagues, its score agrees with a plain count

@@ -1,7 +1,7 @@
 // These tests run the real main on a simulated machine.
 import server/scenarios {
-  CommandResult, check_all_or_nothing, check_concurrent, read_file, run_command, start_command,
-  write_file,
+  CommandResult, check_all_or_nothing, check_concurrent, move_clock, read_file, run_command,
+  start_command, write_file,
 }
 import ./helpers { small_league_text }
 
@@ -413,5 +413,32 @@ test "a row that lacks a team is refused at its line, which counts empty rows" w
   with_tool(() => {
     write_file("season", season)
     expect run_command("show {both}") == refused("season, line 4: a team's name is missing")
+  })
+}
+
+test "without --today, today is the computer's local date" with scenarios {
+  // Each is on the 18th where the computer is. UTC is on the 19th, the 17th and the 18th.
+  (zone_rule, now) = each(
+    ("EST5", "2027-09-18T23:30:00-05:00"),
+    ("JST-9", "2027-09-18T00:30:00+09:00"),
+    ("UTC", "2027-09-18T12:00:00Z"),
+  )
+  league = pair.replace("2027-09-18, 2027-09-25", "2027-09-17, 2027-09-18")
+  offer = """
+    Ash v Birch (One) was postponed from Sat 2027-09-11.
+      Makeup dates:
+        Sat 2027-09-18
+
+    """
+  scenarios.run(main, autostart: false, settings: ["TZ={zone_rule}"], () => {
+    move_clock((time.parse(now) else panic("a test has a bad time")) - Clock.now())
+    write_file("league", league)
+    _ = run_command("make league --save season")
+    expect run_command("postpone league season Ash Birch") == CommandResult { stdout: offer }
+    expect run_command("show league season").stdout.ends_with(offer)
+    expect run_command("rebook league season Ash Birch 2027-09-17")
+      == refused("2027-09-17 has passed. If the match was played then, add --today 2027-09-17")
+    expect run_command("rebook league season Ash Birch 2027-09-18")
+      == CommandResult { stdout: "Ash v Birch is now on Sat 2027-09-18.\n" }
   })
 }
