@@ -26,7 +26,8 @@ The date that it was postponed from isn't offered, but `rebook` accepts it. Leav
 by the computer's local date.
 
 The exit code is 0 if all is well, 1 if `make` or `show` lists something as unresolved, 2 if the
-command was refused or a file couldn't be read or saved, and 3 if output was lost.
+command was refused or a file couldn't be read or saved, 3 if output was lost, and 141 if it went to a
+pipe that was closed, as by `| head`.
 
 ## The league file
 
@@ -74,8 +75,8 @@ spaces, such as `,,,,`, is skipped, and is left out when the file is next saved.
   under UNRESOLVED, and so does each division with unequal byes.
 - Once the command line has been accepted, a command that's refused, or can't read or save a file,
   exits with 2.
-- Unless they fail with code 2 or 3, `make` and `show` print a report that ends with those paragraphs,
-  and exit with 1 if there's any such match or division, and with 0 if there's none.
+- Unless they end with code 2, 3 or 141, `make` and `show` print a report that ends with those
+  paragraphs, and exit with 1 if there's any such match or division, and with 0 if there's none.
 - `make` saves no season but the one that it has made for printing.
 - The makeup dates are exactly the free playing and spare dates from today on, earliest first, other
   than the date that the match was postponed from. Rebooking a match without a date accepts each of
