@@ -52,7 +52,7 @@ comment whatever follows. The season file and the command line have no comments.
 
 **A name can only have a `#` directly before a digit.** `team: Eagles #A at Hill Top` is refused, and
 `Pitch #A` and `Pitch # 2` are both the ground `Pitch`. Put a space after a comment's `#`, since
-`Mill Lane #2nd team` is another ground than `Mill Lane`.
+`Mill Lane #2nd team` is a different ground from `Mill Lane`.
 
 ## The season file
 
@@ -97,8 +97,8 @@ a paragraph is worded. They're about commands that finish, and don't rule out a 
 that a bye, or any match but a derby, gets a date.
 
 **Only tested:**
-- Reading the league file and its comments, and reading and saving the season file (with crashes, and two commands at
-  once).
+- Reading the league file and its comments, and reading and saving the season file (with crashes, and
+  two commands at once).
 - Matching names to teams and grounds, and so which teams share a ground, and which match a command is
   about. Two spellings that differ by a letter or a mark are two grounds, so check the shared ones at
   the top of the report.
