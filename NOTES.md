@@ -7,18 +7,21 @@ None.
 1. Each pair in a division meets exactly once at each home, or the missing match is listed.
 2. No team or ground is booked twice on one day.
 3. With an odd number of teams, everyone gets the same number of byes. In a new season, a team has no match in the round of its bye, or on its date.
-4. Nobody is sent to a closed ground, or asked to play on a blocked date.
+4. Nobody is sent to a closed ground, or asked to play on a blocked date. No team is booked on a date when it's unavailable.
 5. A new season has each derby on its day, or lists it as unresolved. It's never put on another day.
-6. A makeup date that's offered can really be booked, and no free playing or spare date from today on is left out, other than the one that was lost.
+6. A makeup date that's offered can really be booked, and leaves both teams their rest. No such playing or spare date from today on is left out, other than the one that was lost.
 7. Postponing or rebooking one match never changes the date of another.
 8. Adding a comment to a line of the league file changes nothing that's printed or saved.
 9. Empty rows and the case of a status never change the season that's read.
+10. `rebook` would accept every date in a plan, one after another, and each leaves both teams their rest.
+11. `washout` and `catchup` change only the matches that they list, all together or not at all, and no round or bye.
+12. With up to eight matches waiting, a plan is the best one. With more, it never leaves out a match that would fit as it stands, or by moving one other match of the plan.
 
 ## Other rules
 - "At once" means on the same day, so a ground holds one match a day.
 - A bye is a round off, and a makeup may use its date. While the team has a derby or a makeup on that day, its bye is shown with no date.
 - A new season doesn't use a bye's date, even as a last resort. So a match can be listed as unresolved with a playing date among its makeup dates.
-- A derby on a blocked date or at a closed ground is listed as unresolved, and never moved.
+- A derby on a blocked date, at a closed ground or with a team that's unavailable is listed as unresolved, and never moved.
 - With too few dates, the byes that have dates needn't be equal. Everyone has two, counting those in rounds that have no date.
 - Names ignore case, spacing, invisible characters, and the style of a quote or a dash. No two teams in the league may have the same name.
 - A division with fewer rounds than there are playing dates may skip dates. With too few dates, its last rounds get none, and their byes are shown with no date.
@@ -28,11 +31,15 @@ None.
 - A match that can't have its round's date moves to another playing date, and keeps its round's number. Up to three others may move to make room.
 - A derby may be on a day that isn't a playing date. Of two derbies that clash, the first in the file wins.
 - A derby may be postponed and rebooked. It's then listed as unresolved until its `derby:` line is changed or removed.
-- For a match with no date, the report shows the first three playing dates on which both teams are free, and what's in the way.
+- For a match with no date, the report shows the first three playing dates on which neither team has a match, and what's in the way. As with a closed ground, that can be `Both teams are free on DATE, but Birch is unavailable.`
 - Where other matches are in the way, the report names them all. A `rebook` that's refused names one.
 - With no date to offer, the line is always `No makeup date is free. Try adding "spare:" dates.`, even if the date that was lost is free.
 - `rebook` takes any free day from today on, even the one that was lost, or one that isn't a playing or a spare date.
 - Postponing frees the teams and the ground for other makeups that day. If the ground is unfit, add a `closed:` line too.
+- `washout` doesn't block the date or close the ground. So if that date is still to come, `catchup` may give it to a match that lost another, unless a `blocked:` or `closed:` line is added.
+- A match only remembers the last date that it lost. If its makeup is called off too, it queues by the makeup's date.
+- A waiting derby has no hold on the day in its `derby:` line, so a plan may give that day to another match.
+- Rest is counted from matches that have been played, too. A postponed match and a bye need none, and nor does a ground.
 - Of two rows in the season file that clash, the earlier keeps the date. The later is listed as unresolved, and nothing new is booked over it until it's postponed or rebooked.
 - A match is at its home team's ground as the league file has it now, even if it has been played.
 - A season file that names an unknown team, or has a match twice, is refused. A match with no row is listed as missing, and byes that an edit has made unequal are listed too.
