@@ -41,6 +41,7 @@ pipe that was closed, as by `| head`.
 | `division: NAME` | Begins a division. The three kinds of line above come before the first one. |
 | `team: NAME at GROUND` | A team in that division. Teams that name the same ground share it. |
 | `closed: GROUND on DATES` | The ground can't be used. Put it below a team that plays there. |
+| `unavailable: TEAM on DATES` | The team can't play, at home or away. Put it below that team. It may repeat. |
 | `derby: HOME v AWAY on DATE` | This match has to be on that day. Put it below both teams. |
 
 DATES is one or more of these, with commas between: a day (`2027-09-04`), every day of a period
@@ -66,10 +67,10 @@ spaces, such as `,,,,`, is skipped, and is left out when the file is next saved.
 ## How sure is it?
 
 **Proved,** of any season as the program holds it:
-- A season that's printed or saved has the grounds, closures, blocked dates and derbies of the league
-  that was read.
+- A season that's printed or saved has the grounds, closures, blocked dates, unavailable teams and
+  derbies of the league that was read.
 - No team or ground is booked twice on one day.
-- No match is booked on a blocked date or at a closed ground.
+- No match is booked on a blocked date, at a closed ground, or when one of its teams is unavailable.
 - Each pair in a division has one date at each home, or that match is on the unresolved list.
 - That list has just the matches without a date and the derbies on the wrong day. Each gets a paragraph
   under UNRESOLVED, and so does each division with unequal byes.
@@ -88,8 +89,9 @@ spaces, such as `,,,,`, is skipped, and is left out when the file is next saved.
 - Every match is in a round, and no team has two matches in one round.
 - Everyone in an odd division has two byes, in different rounds, and nobody in an even one has any.
   A team has no match in the round of its bye, or on the bye's date if it has one.
-- Each derby is on its day, unless that day is blocked, its ground is closed, or a derby higher in the
-  file has one of its teams or its ground that day. Then it has no date.
+- Each derby is on its day, unless that day is blocked, its ground is closed, one of its teams is
+  unavailable, or a derby higher in the file has one of its teams or its ground that day. Then it has
+  no date.
 - Moving matches to make room for another never leaves one of them without a date.
 
 The proofs start from what was read from the two files, and stop before a season is turned into CSV or

@@ -144,7 +144,11 @@ fn plain_score(league: League, timetables: [Timetable]) -> Score {
       } else if derbies.any(derby => derby.value == date) {
         clashes += 1
       } else if slot.fixture is some(fixture) {
-        matches.push((date, fixture.home == id))
+        if league.absences.has((fixture.home, date)) or league.absences.has((fixture.away, date)) {
+          if fixture.home == id { clashes += 1 }
+        } else {
+          matches.push((date, fixture.home == id))
+        }
       }
     }
 

@@ -66,6 +66,7 @@ pub data Sketch {
   weeks: Small,
   sharing: List<(Small, Small)>,
   closures: List<(Small, Small)>,
+  absences: List<(Small, Small)>,
   derbies: List<(Small, Small, Small)>,
   blocked: Small?,
 }
@@ -77,6 +78,10 @@ pub fn Sketch.league(self) -> League {
   if @blocked is some(number) { league.blocked_dates.add(week(number)) }
   for (ground, number) in @closures {
     league.closures.add((ground % league.grounds.size, week(number)))
+  }
+
+  for (team, number) in @absences {
+    league.absences.add((team % league.teams.size, week(number)))
   }
 
   for (home, away, number) in @derbies {

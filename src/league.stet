@@ -20,6 +20,7 @@ pub data League {
   spare_dates: Set<Date> = Set(),  // These are kept for makeups.
   blocked_dates: Set<Date> = Set(),
   closures: Set<(GroundId, Date)> = Set(),
+  absences: Set<(TeamId, Date)> = Set(),  // When each team is unavailable.
   derbies: Map<Fixture, Date> = Map(),
 }
 
@@ -105,6 +106,8 @@ pub fn League.ground_of(self, fixture: Fixture) -> GroundId { @teams[fixture.hom
 pub fn League.is_closed(self, ground: GroundId, date: Date) -> Bool {
   @closures.has((ground, date))
 }
+
+pub fn League.is_unavailable(self, team: TeamId, date: Date) -> Bool { @absences.has((team, date)) }
 
 pub fn League.title(self, fixture: Fixture) -> Text {
   "{@teams[fixture.home].name} v {@teams[fixture.away].name}"

@@ -8,7 +8,7 @@ pub data Mistake { line: Int?, message: Text }
 
 type BadLine { message: Text }
 
-type Keyword = dates | spare | blocked | division | team | closed | derby
+type Keyword = dates | spare | blocked | division | team | closed | derby | unavailable
 
 pub fn parse(text: Str) -> League {
   claim if succeeds { result.has_every_division() }
@@ -75,6 +75,7 @@ fn add_line(edit league: League, line: Str) {
     :team => add_team(edit league, value)
     :closed => add_closure(edit league, value)
     :derby => add_derby(edit league, value)
+    :unavailable => add_absence(edit league, value)
   }
 }
 
@@ -109,6 +110,12 @@ fn add_closure(edit league: League, value: Str) {
   ground = league.find_ground(name)
     else fail BadLine { message: "no team above this line plays at {name}" }
   for date in parse_dates(dates) { league.closures.add((ground, date)) }
+}
+
+fn add_absence(edit league: League, value: Str) {
+  (name, dates) = split_at_last(value, " on ") else fail expected("unavailable: TEAM on DATES")
+  team = known_team(league, name)
+  for date in parse_dates(dates) { league.absences.add((team, date)) }
 }
 
 fn add_derby(edit league: League, value: Str) {

@@ -30,7 +30,7 @@ test "reads every kind of line" {
   expect league.fixtures().map(f => "{f.home}{f.away}") == ["01", "10", "23", "32"]
 }
 
-test "every date, ground, closure and derby that's written is read" (sketch: Sketch) {
+test "every date, ground, closure, absence and derby that's written is read" (sketch: Sketch) {
   league = sketch.league()
   var text = ""
   for date in league.playing_dates { text += "dates: {date}\n" }
@@ -46,11 +46,21 @@ test "every date, ground, closure and derby that's written is read" (sketch: Ske
   }
 
   for (ground, date) in league.closures { text += "closed: {league.grounds[ground]} on {date}\n" }
+  for (team, date) in league.absences { text += "unavailable: T{team} on {date}\n" }
   for derby, date in league.derbies { text += "derby: T{derby.home} v T{derby.away} on {date}\n" }
 
   parsed = parse(text)
   expect parsed == league
   expect parsed.derbies.keys() == league.derbies.keys()  // Their order decides which one wins.
+}
+
+test "a team may have several unavailable: lines" {
+  league = parse("""
+    {sample}
+    unavailable: walton on thames on 2027-09-04 to 2027-09-11 weekly
+    Unavailable: Walton on Thames on 2027-09-11, 2027-10-02 # on tour
+    """)
+  expect "{league.absences.keys()}" == "[(0, 2027-09-04), (0, 2027-09-11), (0, 2027-10-02)]"
 }
 
 test "a file saved on Windows reads the same" {
@@ -68,7 +78,7 @@ test "a mistake is reported with its line" {
   (line, message) = each(
     (
       "teem: A at B",
-      "a line has to begin with one of dates: spare: blocked: division: team: closed: derby:",
+      "a line has to begin with one of dates: spare: blocked: division: team: closed: derby: unavailable:",
     ),
     ("dates: 2027-09-04", "\"dates:\" is for the whole league, so put it above the first division"),
     ("division:", "expected division: NAME"),
@@ -87,6 +97,9 @@ test "a mistake is reported with its line" {
       "2027-09-04 to 2027-01-01 ends before it begins",
     ),
     ("closed: The Rec on 2027-09-04,", "expected DATE, or DATE to DATE, or DATE to DATE weekly"),
+    ("unavailable: Stow", "expected unavailable: TEAM on DATES"),
+    ("unavailable: Ash on 2027-09-04\nteam: Ash at Park", "no team above this line is called Ash"),
+    ("unavailable: Stow on Sunday", "Sunday isn't a real date in the form 2027-09-04"),
     ("derby: Stow v Ash on 2027-09-04", "no team above this line is called Ash"),
     ("derby: Stow v Stow on 2027-09-04", "a derby needs two different teams of one division"),
     ("derby: Stow v Élan on 2027-09-04", "a derby needs two different teams of one division"),

@@ -442,3 +442,18 @@ test "without --today, today is the computer's local date" with scenarios {
       == CommandResult { stdout: "Ash v Birch is now on Sat 2027-09-18.\n" }
   })
 }
+
+test "no command books a team when it's unavailable, even for a derby" with scenarios {
+  offer = "  Makeup dates:\n    Sat 2027-09-25\n"
+  reason = "Sat 2027-09-04, but Ash is unavailable.\n"
+  with_tool(() => {
+    _ = run_command("make league --save season")
+    write_file("league", pair + "unavailable: Ash on 2027-09-04, 2027-09-18")
+    made = run_command("make league --today 2027-09-01")
+    expect made.exit_code == 1 and made.stdout.ends_with("It's the derby for {reason}{offer}")
+    shown = run_command("show {both}")
+    expect shown.exit_code == 1 and shown.stdout.ends_with("is down for {reason}{offer}")
+    expect run_command("rebook {both} Birch Ash 2027-09-18")
+      == refused("Birch v Ash can't be on Sat 2027-09-18: Ash is unavailable")
+  })
+}

@@ -20,7 +20,8 @@ pub fn plan(league: League, seed: Int = 1) -> Season {
     result.date_of(derby) == date or result.date_of(derby) is none
   }
 
-  // It has its day unless that's blocked, its ground is closed, or an earlier derby is in the way.
+  // It has its day unless that's blocked, its ground is closed, one of its teams is unavailable, or
+  // an earlier derby is in the way.
   claim every at in 0..league.derbies.size { is_derby_settled(result, at) }
 
   claim has_equal_byes(league, result.rounds)

@@ -201,3 +201,15 @@ test "with three teams at every ground, rearranging doesn't lengthen a spell for
   season = plan(numbered_league([12, 12, 12, 12], 26, sharing))
   expect season.missing().size == 112 and longest_spell(season) <= 5
 }
+
+test "byes are put where teams are unavailable, with no date to spare" {
+  var league = numbered_league([7], weeks: 14)
+  for team in 0..4 { league.absences.add((team, week(3 * team + 1))) }
+  expect plan(league).missing().is_empty()
+}
+
+test "two teams that are unavailable on one date lose just one match" {
+  var league = numbered_league([8], weeks: 14)
+  for team in 0..2 { league.absences.add((team, week(5))) }
+  expect plan(league, seed: each(1..=3)).missing().size == 1
+}

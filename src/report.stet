@@ -303,6 +303,7 @@ fn obstacle_text(league: League, fixture: Fixture, obstacle: Obstacle) -> Text {
     :not_a_fixture => "those aren't two teams of one division"
     :blocked_date => "that date is blocked"
     :ground_closed => "{ground} is closed"
+    :team_unavailable(team) => "{league.teams[team].name} is unavailable"
     :team_busy(other) => "{league.title(other)} is on that day"
     :ground_taken(other) => "{ground} is taken by {league.title(other)}"
   }

@@ -275,6 +275,12 @@ test "calling off the matches that are named as in the way frees the date" (
       continue
     }
 
+    if [fixture.home, fixture.away].first_where(id => league.absences.has((id, date)))
+        is some(team) {
+      expect problem(season, fixture, week(0)).contains("{date}, but T{team} is unavailable.\n")
+      continue
+    }
+
     words = problem(season, fixture, week(0)).replace(",", " ").replace(".", " ")
     var cleared = copy season
     for other, status in season.statuses {

@@ -41,6 +41,7 @@ pub type Scorer {
   teams: List<TeamSheet>,
   // By ground and day, how many more matches it can hold. It's negative if there are clashes.
   room: List<List<Int>>,
+  absentees: List<List<TeamId>>,  // By day, the teams that are unavailable.
 }
 
 pub fn Scorer.new(league: League, derbies: Map<Fixture, Date>, calendar: Calendar) -> Scorer {
@@ -55,7 +56,9 @@ pub fn Scorer.new(league: League, derbies: Map<Fixture, Date>, calendar: Calenda
     calendar.dates.map(date => if league.is_closed(ground, date) { 0 } else { 1 })
   })
 
-  Scorer { teams, room }
+  everyone: List<TeamId> = List.filled_by(league.teams.size, team => team)
+  absentees = calendar.dates.map(date => everyone.filter(team => league.is_unavailable(team, date)))
+  Scorer { teams, room, absentees }
 }
 
 // Takes account of a change to these seats' games.
@@ -63,7 +66,7 @@ pub fn Scorer.update(edit self, timetable: Timetable, seats: [Seat]) {
   for seat in seats {
     team = timetable.teams[seat]
     edit sheet = @teams[team]
-    sheet.previous.rewrite(timetable, seat, sheet.derbies)
+    sheet.previous.rewrite(timetable, seat, sheet.derbies, @absentees)
     @exchange_diaries(team)
   }
 }
@@ -93,7 +96,13 @@ fn Scorer.exchange_diaries(edit self, team: TeamId) {
   @total.strain += sheet.diary.score.strain - sheet.previous.score.strain
 }
 
-fn Diary.rewrite(edit self, timetable: Timetable, seat: Seat, derbies: [Derby]) {
+fn Diary.rewrite(
+  edit self,
+  timetable: Timetable,
+  seat: Seat,
+  derbies: [Derby],
+  absentees: [List<TeamId>],
+) {
   @outings.clear()
   @score = Score { strain: return_strain(timetable, seat) }
   games = timetable.draw.games[seat]
@@ -105,8 +114,12 @@ fn Diary.rewrite(edit self, timetable: Timetable, seat: Seat, derbies: [Derby]) 
       if derby.day != day { @score.strain += stray_derby_strain }
     } else if derbies.any(d => d.day == day) {
       @score.clashes += 1
-    } else if opponent is not none {
-      @outings.push(Outing { day, is_home: game.is_home })
+    } else if opponent is some(other) {
+      if not absentees[day].any(team => team == other or team == timetable.teams[seat]) {
+        @outings.push(Outing { day, is_home: game.is_home })
+      } else if game.is_home {
+        @score.clashes += 1  // It's one match to move, even if both teams are unavailable.
+      }
     }
   }
 

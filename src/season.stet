@@ -14,6 +14,7 @@ pub type Obstacle =
   | not_a_fixture
   | blocked_date
   | ground_closed
+  | team_unavailable(TeamId)
   | team_busy(Fixture)
   | ground_taken(Fixture)
 
@@ -38,7 +39,8 @@ pub type Season {
       if a != b and first is :booked(_) and first == second { are_apart(@league, a, b) }
     }
   }
-  // Only a division's own matches are booked, and never on a blocked date or at a closed ground.
+  // Only a division's own matches are booked, and never on a blocked date, at a closed ground or
+  // when one of their teams is unavailable.
   claim every fixture, status in @statuses {
     if status is :booked(date) {
       is_allowed(@league, fixture, date)
@@ -60,6 +62,8 @@ pub spec fn is_allowed(league: League, fixture: Fixture, date: Date) -> Bool {
   is_pairing(league, fixture)
     and not league.blocked_dates.has(date)
     and not league.closures.has((league.teams[fixture.home].ground, date))
+    and not league.absences.has((fixture.home, date))
+    and not league.absences.has((fixture.away, date))
 }
 
 pub spec fn is_pairing(league: League, fixture: Fixture) -> Bool {
@@ -132,6 +136,7 @@ pub fn Season.obstacle(self, fixture: Fixture, date: Date) -> Obstacle? {
     some(:not_a_fixture) => not is_pairing(@league, fixture)
     some(:blocked_date) => @league.blocked_dates.has(date)
     some(:ground_closed) => @league.closures.has((@league.teams[fixture.home].ground, date))
+    some(:team_unavailable(team)) => fixture.involves(team) and @league.absences.has((team, date))
     some(:team_busy(other)) => other != fixture
       and @statuses.get(other)?.held_date() == date
       and not have_four_teams(fixture, other)
@@ -144,6 +149,8 @@ pub fn Season.obstacle(self, fixture: Fixture, date: Date) -> Obstacle? {
   if @league.blocked_dates.has(date) { return :blocked_date }
   ground = @league.ground_of(fixture)
   if @league.is_closed(ground, date) { return :ground_closed }
+  if @league.is_unavailable(fixture.home, date) { return :team_unavailable(fixture.home) }
+  if @league.is_unavailable(fixture.away, date) { return :team_unavailable(fixture.away) }
 
   for other, status in @statuses {
     if status.held_date() != date or other == fixture { continue }

@@ -32,3 +32,24 @@ test "a match is missing until it's booked" {
   expect not season.missing().has(versus(league, "Ash", "Birch"))
   expect season.missing().has(versus(league, "Birch", "Ash"))
 }
+
+test "an unavailable team ranks after a blocked date and a closed ground, and before a match" {
+  league = small_league(
+    "blocked: {week(0)}",
+    """
+      closed: Mill Lane on {week(0)}, {week(1)}
+      unavailable: Birch on {week(0)} to {week(3)}
+      unavailable: Ash on {week(0)} to {week(2)}
+      """,
+  )
+  fixture = versus(league, "Ash", "Birch")
+  var season = Season(league)
+  season.book(versus(league, "Ash", "Deal"), week(3))
+  expect season.obstacle(fixture, week(0)) == :blocked_date
+  expect season.obstacle(fixture, week(1)) == :ground_closed
+  expect season.obstacle(fixture, week(2)) == :team_unavailable(fixture.home)
+  expect season.obstacle(fixture, week(3)) == :team_unavailable(fixture.away)
+
+  // Its ground is still open to the team that shares it.
+  season.book(versus(league, "Ash II", "Elm"), week(2))
+}
