@@ -22,8 +22,8 @@ Build it with `stet build`, which writes the program to tmp/main.
 - `show` prints a saved season. If you've added a closure since, say, it lists the matches hit by it.
 
 The makeup dates are the free playing and spare dates from today on, so a match can be brought forward.
-The date that it was postponed from isn't offered, but `rebook` accepts it. Leave out `--today` to go
-by the computer's local date.
+The date that it was postponed from isn't offered, and nor is one that leaves a team short of its
+`rest:`, but `rebook` accepts those. Leave out `--today` to go by the computer's local date.
 
 The exit code is 0 if all is well, 1 if `make` or `show` lists something as unresolved, 2 if the
 command was refused or a file couldn't be read or saved, 3 if output was lost, and 141 if it went to a
@@ -38,7 +38,8 @@ pipe that was closed, as by `| head`.
 | `dates: DATES` | The playing dates. A division of 9 or 10 teams needs at least 18. |
 | `spare: DATES` | Further dates, for makeups only. |
 | `blocked: DATES` | Nobody plays on these, whatever the other lines say. |
-| `division: NAME` | Begins a division. The three kinds of line above come before the first one. |
+| `rest: N` | A makeup date needs N clear days from both teams' other matches. N is 0 to 6, and 0 by default. Once at most. |
+| `division: NAME` | Begins a division. The four kinds of line above come before the first one. |
 | `team: NAME at GROUND` | A team in that division. Teams that name the same ground share it. |
 | `closed: GROUND on DATES` | The ground can't be used. Put it below a team that plays there. |
 | `unavailable: TEAM on DATES` | The team can't play, at home or away. Put it below that team. It may repeat. |
@@ -79,9 +80,9 @@ spaces, such as `,,,,`, is skipped, and is left out when the file is next saved.
 - Unless they end with code 2, 3 or 141, `make` and `show` print a report that ends with those
   paragraphs, and exit with 1 if there's any such match or division, and with 0 if there's none.
 - `make` saves no season but the one that it has made for printing.
-- The makeup dates are exactly the free playing and spare dates from today on, earliest first, other
-  than the date that the match was postponed from. Rebooking a match without a date accepts each of
-  them, and that date too if it's free and hasn't passed.
+- The makeup dates are exactly the free playing and spare dates from today on that leave both teams
+  their rest, earliest first, other than the date that the match was postponed from. Rebooking a match
+  without a date accepts each of them, and any other date that's free and hasn't passed.
 - Any match that has a date can be postponed, and the date that it lost is kept.
 - Postponing or rebooking a match changes no other match, no round and no bye.
 

@@ -7,6 +7,8 @@ pub type TeamId = Size
 pub type GroundId = Size
 pub type DivisionId = Size
 
+pub type RestDays = Int where 0 <= it <= 6
+
 pub data Team { name: Text, division: DivisionId, ground: GroundId }
 
 // One match of the season. The return match is another fixture, with the teams swapped.
@@ -19,6 +21,7 @@ pub data League {
   playing_dates: Set<Date> = Set(),
   spare_dates: Set<Date> = Set(),  // These are kept for makeups.
   blocked_dates: Set<Date> = Set(),
+  rest: RestDays = 0,  // The clear days that a makeup needs from its teams' other matches.
   closures: Set<(GroundId, Date)> = Set(),
   absences: Set<(TeamId, Date)> = Set(),  // When each team is unavailable.
   derbies: Map<Fixture, Date> = Map(),

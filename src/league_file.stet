@@ -1,23 +1,23 @@
 // Reads the league file, whose format is in README.md.
 import time { Date }
 import unicode
-import ./league { Fixture, League, Team, TeamId, is_same_name }
+import ./league { Fixture, League, RestDays, Team, TeamId, is_same_name }
 
 // What's wrong with a file, and on which line if it's any one line's fault.
 pub data Mistake { line: Int?, message: Text }
 
 type BadLine { message: Text }
 
-type Keyword = dates | spare | blocked | division | team | closed | derby | unavailable
+type Keyword = dates | spare | blocked | division | team | closed | derby | unavailable | rest
 
 pub fn parse(text: Str) -> League {
   claim if succeeds { result.has_every_division() }
 
-  var league = League {}
+  var league = League {}, seen = Set<Keyword>()
   for index, raw_line in text.trim_prefix("\u{feff}").lines() {
     line = unicode.trim(without_comment(raw_line))
     if line.is_empty() { continue }
-    add_line(edit league, line.replace("\t", " ")) catch e {
+    add_line(edit league, edit seen, line.replace("\t", " ")) catch e {
       fail Mistake { line: index + 1, message: e.message }
     }
   }
@@ -46,7 +46,7 @@ fn what_is_lacking(league: League) -> Text? {
   none
 }
 
-fn add_line(edit league: League, line: Str) {
+fn add_line(edit league: League, edit seen: Set<Keyword>, line: Str) {
   claim if (old league).has_every_division() { league.has_every_division() }
 
   if line.chars.any(c => c.is_unsafe_to_print()) {
@@ -60,17 +60,21 @@ fn add_line(edit league: League, line: Str) {
   }
 
   // Under a division's heading, such a line would seem to be about that division alone.
-  if keyword is :dates | :spare | :blocked and not league.divisions.is_empty() {
+  if keyword is :dates | :spare | :blocked | :rest and not league.divisions.is_empty() {
     fail BadLine {
       message: "\"{keyword.name}:\" is for the whole league, so put it above the first division",
     }
   }
+
+  is_repeat = not seen.add(keyword)
+  if keyword is :rest and is_repeat { fail BadLine { message: "there's already a \"rest:\" line" } }
 
   value = unicode.trim(untrimmed)
   match keyword {
     :dates => league.playing_dates.extend(parse_dates(value))
     :spare => league.spare_dates.extend(parse_dates(value))
     :blocked => league.blocked_dates.extend(parse_dates(value))
+    :rest => league.rest = parse_rest(value)
     :division => add_division(edit league, value)
     :team => add_team(edit league, value)
     :closed => add_closure(edit league, value)
@@ -136,6 +140,11 @@ fn add_derby(edit league: League, value: Str) {
 
 fn known_team(league: League, name: Str) -> TeamId {
   league.find_team(name) else fail BadLine { message: "no team above this line is called {name}" }
+}
+
+fn parse_rest(value: Str) -> RestDays {
+  if value.parse_digits(10) is some(number) and RestDays.of(number) is some(days) { return days }
+  fail expected("rest: N, where N is 0 to 6")
 }
 
 // Reads a list such as "2027-08-30, 2027-09-04 to 2027-12-18 weekly".

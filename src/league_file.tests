@@ -63,6 +63,23 @@ test "a team may have several unavailable: lines" {
   expect "{league.absences.keys()}" == "[(0, 2027-09-04), (0, 2027-09-11), (0, 2027-10-02)]"
 }
 
+test "the rest is 0 to 6 days, and 0 unless it's given" {
+  days = each(0..=6)
+  expect parse("Rest: {days} # clear days\n{sample}").rest == days
+  expect parse(sample).rest == 0
+}
+
+test "any other rest is refused at its line" {
+  value = each("", "7", "-1", "-0", "+2", "1.5", "two", "2 days", "1, 2", "99999999999999999999")
+  expect mistake_in("\nrest: {value}\n{sample}")
+    == Mistake { line: 2, message: "expected rest: N, where N is 0 to 6" }
+}
+
+test "a second rest: line is refused, even if it changes nothing" {
+  expect mistake_in("rest: {each(0, 2)}\nrest: {each(0, 2)}\n{sample}")
+    == Mistake { line: 2, message: "there's already a \"rest:\" line" }
+}
+
 test "a file saved on Windows reads the same" {
   expect parse("\u{feff}" + sample.replace("\n", "\r\n")) == parse(sample)
 }
@@ -78,9 +95,10 @@ test "a mistake is reported with its line" {
   (line, message) = each(
     (
       "teem: A at B",
-      "a line has to begin with one of dates: spare: blocked: division: team: closed: derby: unavailable:",
+      "a line has to begin with one of dates: spare: blocked: division: team: closed: derby: unavailable: rest:",
     ),
     ("dates: 2027-09-04", "\"dates:\" is for the whole league, so put it above the first division"),
+    ("rest: 1", "\"rest:\" is for the whole league, so put it above the first division"),
     ("division:", "expected division: NAME"),
     ("division: ONE", "there's already a division called ONE"),
     ("team: Ash", "expected team: NAME at GROUND"),

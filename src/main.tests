@@ -457,3 +457,60 @@ test "no command books a team when it's unavailable, even for a derby" with scen
       == refused("Birch v Ash can't be on Sat 2027-09-18: Ash is unavailable")
   })
 }
+
+test "rest narrows the makeup dates that are listed, and rebook ignores it" with scenarios {
+  league = """
+    dates: 2027-09-04, 2027-09-18
+    spare: 2027-09-05, 2027-09-14 to 2027-09-22
+    rest: 2
+    division: One
+    team: Ash at Mill Lane
+    team: Birch at The Rec
+    unavailable: Birch on 2027-09-04
+    unavailable: Ash on 2027-09-22
+    """
+  season = "round,date,home,away,status\n1,2027-09-04,Ash,Birch,\n2,2027-09-18,Birch,Ash,\n"
+  expected = """
+    1 of 2 matches have a date.
+
+    BY DATE
+
+    Sat 2027-09-18
+      One  round 2  Birch v Ash  The Rec
+
+    BY TEAM
+
+    Ash (One): 0 home, 1 away, longest spell 1
+      Sat 2027-09-18  round 2  away  Birch  The Rec
+      no date         round 1  home  Birch  Mill Lane
+
+    Birch (One): 1 home, 0 away, longest spell 1
+      Sat 2027-09-18  round 2  home  Ash  The Rec
+      no date         round 1  away  Ash  Mill Lane
+
+    UNRESOLVED
+
+    Ash v Birch (One) is down for Sat 2027-09-04, but Birch is unavailable.
+      Makeup dates:
+        Sun 2027-09-05, Tue 2027-09-14, Wed 2027-09-15, Tue 2027-09-21
+
+    """
+  with_tool(() => {
+    write_file("league", league)
+    write_file("season", season)
+    expect run_command("show {both}") == CommandResult { exit_code: 1, stdout: expected }
+    expect run_command("rebook {both} Ash Birch 2027-09-19")
+      == CommandResult { stdout: "Ash v Birch is now on Sun 2027-09-19.\n" }
+    expect run_command("show {both}").exit_code == 0
+  })
+}
+
+test "rest changes no date in a new season" with scenarios {
+  league = pair.replace("2027-09-11", "2027-09-05")
+  with_tool(() => {
+    write_file("league", league)
+    made = run_command("make league")
+    write_file("league", "rest: 6\n" + league)
+    expect made.exit_code == 0 and run_command("make league") == made
+  })
+}

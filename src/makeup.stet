@@ -24,8 +24,9 @@ pub fn postpone(edit season: Season, fixture: Fixture) {
   if status.held_date() is some(date) { season.call_off(fixture, date) }
 }
 
-// Any free date will do, since two clubs may agree on a day when the league doesn't play. A match
-// that has a date is refused, or naming the teams the wrong way round would move the return match.
+// Any free date will do, since two clubs may agree on a day when the league doesn't play, or to
+// less rest. A match that has a date is refused, or naming the teams the wrong way round would move
+// the return match.
 pub fn rebook(edit season: Season, fixture: Fixture, date: Date, today: Date) {
   claim succeeds
     == ((old season).date_of(fixture) is none
@@ -39,21 +40,23 @@ pub fn rebook(edit season: Season, fixture: Fixture, date: Date, today: Date) {
   season.book(fixture, date) catch obstacle { fail Objection.not_free(date, obstacle) }
 }
 
-// The playing and spare dates on which the match could still be played, earliest first. The date
-// that it was postponed from isn't offered, though `rebook` accepts it.
+// The playing and spare dates on which the match could still be played with both teams rested,
+// earliest first. The date that it was postponed from isn't offered, though `rebook` accepts it.
 pub fn dates_for(season: Season, fixture: Fixture, today: Date) -> List<Date> {
   claim every date: Date {
     result.has(date)
       == ((season.league.playing_dates.has(date) or season.league.spare_dates.has(date))
         and date >= today
         and season.statuses.get(fixture) != :postponed(date)
-        and season.is_free(fixture, date))
+        and season.is_free(fixture, date)
+        and season.leaves_rest(fixture, date))
   }
 
   claim result.is_sorted()
 
   var dates = List<Date>()
   candidates = season.league.playing_dates.union(season.league.spare_dates)
+  commitments = season.commitments(fixture)
   for date in candidates {
     // This keeps the proof quick.
     invariant every day: Date {
@@ -62,11 +65,16 @@ pub fn dates_for(season: Season, fixture: Fixture, today: Date) -> List<Date> {
           and (season.league.playing_dates.has(day) or season.league.spare_dates.has(day))
           and day >= today
           and season.statuses.get(fixture) != :postponed(day)
-          and season.is_free(fixture, day))
+          and season.is_free(fixture, day)
+          and season.leaves_rest(fixture, day))
     }
 
     if date < today { continue }
     if season.statuses.get(fixture) == :postponed(date) { continue }
+    if commitments.any(held => time.days_between(held, date).abs() <= season.league.rest) {
+      continue
+    }
+
     if season.obstacle(fixture, date) is none { dates.push(date) }
   }
 

@@ -1,4 +1,5 @@
-import ./helpers { Sketch, Small, small_league, versus, week }
+import ./helpers { Sketch, Small, day, edited_season, small_league, versus, week }
+import ./league { RestDays }
 import ./planner
 import ./season_file
 
@@ -24,6 +25,58 @@ test "a clashing match keeps its teams until it's postponed" {
   postpone(edit season, clashing)
   expect dates_for(season, fixture, today: week(6)) == [week(6), week(7)]
   expect postpone(edit season, fixture) fails :has_no_date
+}
+
+test "two days' rest leaves Tuesday and Wednesday between two Saturday matches" {
+  league = small_league(
+    "rest: 2\nspare: {week(6)} to {week(7)}",
+    each("", "closed: Seaside on {week(6)}"),  // A clashing match needs its rest too.
+  )
+  var season = Season(league)
+  season.restore(versus(league, "Deal", "Ash"), week(6))
+  season.book(versus(league, "Birch", "Cedar"), week(7))
+
+  // A ground needs no rest, and nor does a match that's off.
+  season.book(versus(league, "Ash II", "Elm"), day("2027-10-18"))
+  season.call_off(versus(league, "Birch", "Ash"), day("2027-10-21"))
+
+  expect dates_for(season, versus(league, "Ash", "Birch"), today: week(6))
+    == [day("2027-10-19"), day("2027-10-20")]
+}
+
+test "a clashing match needs no rest from itself" {
+  league = small_league("rest: 6\nspare: 2027-10-24", "closed: Mill Lane on {week(7)}")
+  fixture = versus(league, "Ash", "Birch")
+  var season = Season(league)
+  season.restore(fixture, week(7))
+  expect dates_for(season, fixture, today: week(7)) == [day("2027-10-24")]
+}
+
+test "rest takes away just the makeup dates that are too near a match of either team" (
+  sketch: Sketch,
+  seed: u16,
+  rest: RestDays,
+) {
+  var league = sketch.league()
+  league.spare_dates.extend(week(3).through(week(6)))
+  without_rest = edited_season(league, seed)
+  league.rest = rest
+  season = edited_season(league, seed)
+  for fixture in season.missing() {
+    var others = copy season
+    others.unbook(fixture)
+    expected = dates_for(without_rest, fixture, week(0)).filter(date => {
+      (date.plus_days(-rest) else panic("a test has a bad date")).through(
+        date.plus_days(rest) else panic("a test has a bad date")
+      )
+        .all(
+          near => not others.is_playing(fixture.home, near)
+            and not others.is_playing(fixture.away, near)
+        )
+    })
+
+    expect dates_for(season, fixture, week(0)) == expected
+  }
 }
 
 type Event = postpone(u8) | rebook(u8, Small) | close(u8, Small) | move_in(u8, u8)

@@ -81,6 +81,23 @@ pub spec fn Season.is_free(self, fixture: Fixture, date: Date) -> Bool {
   }
 }
 
+// The date is enough clear days from every other match that either team is down for.
+pub spec fn Season.leaves_rest(self, fixture: Fixture, date: Date) -> Bool {
+  every other, status in @statuses {
+    if other != fixture and not have_four_teams(fixture, other) {
+      match status {
+        :booked(held) | :clashing(held) => clear_days(held, date) >= @league.rest
+        :postponed(_) => true
+      }
+    }
+  }
+}
+
+// The days that lie between two dates. It's -1 if they're the same.
+pub spec fn clear_days(a: Date, b: Date) -> Int {
+  max(a.day_number() - b.day_number(), b.day_number() - a.day_number()) - 1
+}
+
 pub fn Season.new(take league: League, take rounds: Rounds = Rounds {}) -> Season {
   claim result.statuses.is_empty()
   claim identical(result.league, old league) and identical(result.rounds, old rounds)
@@ -105,6 +122,21 @@ pub fn Status.held_date(self) -> Date? {
 
 pub fn Season.is_playing(self, team: TeamId, date: Date) -> Bool {
   @statuses.any((fixture, status) => fixture.involves(team) and status.held_date() == date)
+}
+
+// The dates of the other matches that either of the fixture's teams is down for.
+pub fn Season.commitments(self, fixture: Fixture) -> List<Date> {
+  claim every date: Date {
+    @leaves_rest(fixture, date) == every held in result { clear_days(held, date) >= @league.rest }
+  }
+
+  var dates = List<Date>()
+  for other, status in @statuses {
+    if other == fixture or not other.shares_team_with(fixture) { continue }
+    if status.held_date() is some(date) { dates.push(date) }
+  }
+
+  dates
 }
 
 // A bye's date, unless the team has since been given a match then.
