@@ -13,12 +13,15 @@ Build it with `stet build`, which writes the program to tmp/main.
     tmp/main make examples/league.txt --save tmp/season.csv
     tmp/main postpone examples/league.txt tmp/season.csv Fenwick "Deal Town" --today 2027-09-01
     tmp/main rebook examples/league.txt tmp/season.csv Fenwick "Deal Town" 2027-12-04 --today 2027-09-01
+    tmp/main washout examples/league.txt tmp/season.csv 2027-09-11
     tmp/main show examples/league.txt tmp/season.csv
 
 - `make` builds a season and prints it. The same league and seed give the same season, so try a few
   seeds and save the one you like. It never overwrites a file.
 - `postpone` calls a match off and lists its makeup dates. Name the home team first.
 - `rebook` gives a date to a match that's postponed, clashing or without one.
+- `washout` calls off every match that's down for a date, past or future, even a derby or a clashing
+  match. With `--ground GROUND`, it only calls off those at that ground.
 - `show` prints a saved season. If you've added a closure since, say, it lists the matches hit by it.
 
 The makeup dates are the free playing and spare dates from today on, so a match can be brought forward.

@@ -84,7 +84,7 @@ pub fn League.has_fixture(self, fixture: Fixture) -> Bool {
     and @teams[fixture.home].division == @teams[fixture.away].division
 }
 
-// Every match that a full season has.
+// Every match that a full season has, in league order: by the home team, and then the away team.
 pub fn League.fixtures(self) -> List<Fixture> {
   claim every fixture: Fixture { result.has(fixture) == @has_fixture(fixture) }
 

@@ -4,7 +4,7 @@ import io
 import system
 import time { Date }
 import zone
-import ./league { Fixture, League, TeamId }
+import ./league { Fixture, GroundId, League, TeamId }
 import ./league_file { Mistake }
 import ./makeup { Objection }
 import ./planner
@@ -25,15 +25,19 @@ claim before season_file.encode(season) {
   last league_file.parse returned league and identical(season.league, league)
 }
 
-// A season that was read from a file is saved with no change but to the match that was named.
+// A season that was read from a file is saved with no change but to the match that was named, or to
+// those that the command lists.
 claim before season_file.encode(season) {
   not season_file.decode called
     or (last season_file.decode returned saved
-      and last find_fixture returned named
-      and season.differs_only_in(saved, named))
+      and if makeup.wash_out called {
+        last makeup.wash_out returned listed and season.differs_only_among(saved, listed)
+      } else {
+        last find_fixture returned named and season.differs_only_in(saved, named)
+      })
 }
 
-claim never uses files except [files.read, make, change_match]
+claim never uses files except [files.read, make, change_season]
 
 // Builds a league's season of home and away matches, and finds makeup dates for postponed ones.
 data Options {
@@ -48,14 +52,21 @@ type Command =
   | postpone(league: cli.File, season: cli.File, home: Text, away: Text)
   // give a date to a match that has none
   | rebook(league: cli.File, season: cli.File, home: Text, away: Text, date: Date)
+  // call off every match on a date
+  | washout(league: cli.File, season: cli.File, date: Date, Washout)
 
 data Make {
   save: cli.File?,  // save the season in this new file
   seed: Int = 1,    // another number gives another season
 }
 
+data Washout {
+  ground: Text?,  // only call off the matches at this ground
+}
+
 Options is cli.Cli { command as "COMMAND" }
 Make is cli.Cli { save as "--save SEASON" }
+Washout is cli.Cli { ground as "--ground GROUND" }
 
 // The command did nothing, for this reason.
 type Refusal { message: Text }
@@ -125,6 +136,7 @@ fn run(options: Options) -> Outcome {
       )
       Outcome { output: "{season.league.title(fixture)} is now on {report.date_text(date)}.\n" }
     }
+    :washout(league, file, date, choices) => washout(read_league(league), file, date, choices)
   }
 }
 
@@ -151,7 +163,17 @@ fn make(league: League, options: Make) -> Season {
   season
 }
 
-// Every change to a saved season goes through here, so that two at once take turns.
+fn washout(league: League, file: cli.File, date: Date, options: Washout) -> Outcome {
+  ground = options.ground.map(name => find_ground(league, name))
+  (_, listed) = change_season(league, file, (edit season) => {
+    hit = makeup.wash_out(edit season, date, ground)
+    if hit.is_empty() { fail Refusal { message: "there's no match to call off" } }
+    hit
+  })
+
+  Outcome { output: report.washout(league, listed, date) }
+}
+
 fn change_match(
   league: League,
   file: cli.File,
@@ -160,17 +182,32 @@ fn change_match(
   change: pure fn(edit Season, Fixture) fails Objection uses nothing,
 ) -> (Season, Fixture) {
   fixture = find_fixture(league, home, away)
-  var season = Season(league)
-  io.update(file.path(), contents => {
-    season = decode_season(league, file, contents else fail io.error(file.path(), :missing))
-    change(edit season, fixture) catch objection {
+  (season, _) = change_season(league, file, (edit saved) => {
+    change(edit saved, fixture) catch objection {
       fail Refusal { message: report.objection_text(league, fixture, objection) }
     }
 
-    season_file.encode(season).into_bytes()
+    [fixture]
   })
 
   (season, fixture)
+}
+
+// Every change to a saved season goes through here, so that two at once take turns. A change
+// returns the matches that it's about.
+fn change_season(
+  league: League,
+  file: cli.File,
+  change: pure fn(edit Season) -> List<Fixture> fails Refusal uses nothing,
+) -> (Season, List<Fixture>) {
+  var season = Season(league), listed = List<Fixture>()
+  io.update(file.path(), contents => {
+    season = decode_season(league, file, contents else fail io.error(file.path(), :missing))
+    listed = change(edit season)
+    season_file.encode(season).into_bytes()
+  })
+
+  (season, listed)
 }
 
 fn find_fixture(league: League, home: Str, away: Str) -> Fixture {
@@ -184,6 +221,10 @@ fn find_fixture(league: League, home: Str, away: Str) -> Fixture {
 
 fn find_team(league: League, name: Str) -> TeamId {
   league.find_team(name) else fail Refusal { message: "the league has no team called \"{name}\"" }
+}
+
+fn find_ground(league: League, name: Str) -> GroundId {
+  league.find_ground(name) else fail Refusal { message: "no team plays at {name}" }
 }
 
 fn printed(season: Season, today: Date) -> Outcome {

@@ -514,3 +514,113 @@ test "rest changes no date in a new season" with scenarios {
     expect made.exit_code == 0 and run_command("make league") == made
   })
 }
+
+const wet_league = """
+  dates: 2027-09-04 to 2027-10-09 weekly
+  spare: 2027-09-22, 2027-10-16, 2027-10-23
+  division: One
+  team: Ash at Mill Lane
+  team: Birch at The Rec
+  team: Cedar at Hill Top
+  division: Two
+  team: Deal at Mill Lane
+  team: Elm at The Green
+  division: Three
+  team: Fen at Fen Road
+  team: Gorse at The Common
+  derby: Fen v Gorse on 2027-09-18
+
+  """
+
+// On 18 September there's a derby, and Deal v Elm clashes with Ash v Birch.
+const wet_season = """
+  round,date,home,away,status
+  1,2027-09-04,Birch,Cedar,
+  1,2027-09-04,Ash,,bye
+  2,2027-09-11,Cedar,Ash,postponed
+  2,2027-09-11,Birch,,bye
+  1,2027-09-18,Fen,Gorse,
+  3,2027-09-18,Ash,Birch,
+  1,2027-09-18,Deal,Elm,
+  3,2027-09-18,Cedar,,bye
+  4,2027-09-25,Cedar,Birch,
+  4,2027-09-25,Ash,,bye
+  5,2027-10-02,Ash,Cedar,
+  5,2027-10-02,Birch,,bye
+  6,2027-10-09,Birch,Ash,
+  2,2027-10-09,Elm,Deal,
+  2,2027-10-09,Gorse,Fen,
+  6,2027-10-09,Cedar,,bye
+
+  """
+
+fn with_wet_season(scene: fn()) {
+  scenarios.run(
+    main,
+    autostart: false,
+    files: [("league", wet_league), ("season", wet_season)],
+    scene,
+  )
+}
+
+// The rows of the season file that aren't in wet_season, which has as many.
+fn changed_rows() -> List<Text> {
+  saved = read_file("season") else panic("the season file is missing")
+  expect saved.lines().size == wet_season.lines().size
+  saved.lines().filter(row => not wet_season.lines().has(row)).map(row => "{row}")
+}
+
+test "washout calls off a day's matches in league order, past or future" with scenarios {
+  expected = """
+    Ash v Birch (One) was postponed from Sat 2027-09-18.
+    Deal v Elm (Two) was postponed from Sat 2027-09-18.
+    Fen v Gorse (Three) was postponed from Sat 2027-09-18.
+
+    """
+  command = "washout league season 2027-09-18 --today {each("2027-09-17", "2027-09-23")}"
+  with_wet_season(() => {
+    expect run_command(command) == CommandResult { stdout: expected }
+    expect changed_rows() == [
+      "3,2027-09-18,Ash,Birch,postponed",
+      "1,2027-09-18,Deal,Elm,postponed",
+      "1,2027-09-18,Fen,Gorse,postponed",
+    ]
+    expect run_command(command) == refused("there's no match to call off")
+  })
+}
+
+test "washout may be for just one ground" with scenarios {
+  expected = """
+    Ash v Birch (One) was postponed from Sat 2027-09-18.
+    Deal v Elm (Two) was postponed from Sat 2027-09-18.
+
+    """
+  with_wet_season(() => {
+    expect run_command("washout {both} 2027-09-18 --ground 'mill lane'")
+      == CommandResult { stdout: expected }
+    expect changed_rows() == ["3,2027-09-18,Ash,Birch,postponed", "1,2027-09-18,Deal,Elm,postponed"]
+  })
+}
+
+test "a washout that's refused says why, and leaves the file alone" with scenarios {
+  (operands, message) = each(
+    ("2027-09-18 --ground Seaside", "no team plays at Seaside"),
+    ("2027-09-18 --ground 'The Rec'", "there's no match to call off"),
+    ("2027-09-11", "there's no match to call off"),
+  )
+  with_wet_season(() => {
+    expect run_command("washout {both} {operands}") == refused(message)
+    expect read_file("season") == wet_season
+  })
+}
+
+test "whatever fails, a washout calls off all of its matches or none" with scenarios {
+  with_wet_season(() => check_all_or_nothing("washout {both} 2027-09-18", reads: ["show {both}"]))
+}
+
+test "a washout takes turns with another change" with scenarios {
+  other = each("washout {both} 2027-09-18", "rebook {both} Cedar Ash 2027-09-18")
+  with_wet_season(() => check_concurrent("washout {both} 2027-09-18", other, reads: [
+    "show {both}",
+  ]))
+}

@@ -1,6 +1,6 @@
 // Postponing matches, and finding them new dates.
 import time { Date }
-import ./league { Fixture }
+import ./league { Fixture, GroundId }
 import ./season { Obstacle, Season }
 
 pub type Objection =
@@ -22,6 +22,30 @@ pub fn postpone(edit season: Season, fixture: Fixture) {
 
   status = season.statuses.get(fixture) else fail Objection.has_no_date
   if status.held_date() is some(date) { season.call_off(fixture, date) }
+}
+
+// Postpones every match that's down for the date, or just those at one ground, and lists them.
+pub fn wash_out(edit season: Season, date: Date, ground: GroundId?) -> List<Fixture> {
+  claim every fixture: Fixture {
+    result.has(fixture) == is_hit(old season, fixture, date, ground)
+  }
+
+  claim every fixture in result { season.statuses.get(fixture) == :postponed(date) }
+  claim season.differs_only_among(old season, result)
+
+  hit = season.league.fixtures().filter(fixture => {
+    season.statuses.get(fixture)?.held_date() == date
+      and (ground is none or season.league.ground_of(fixture) == ground)
+  })
+
+  for fixture in hit { season.call_off(fixture, date) }
+  hit
+}
+
+spec fn is_hit(season: Season, fixture: Fixture, date: Date, ground: GroundId?) -> Bool {
+  status = season.statuses.get(fixture)
+  (status == :booked(date) or status == :clashing(date))
+    and (ground is none or season.league.teams.get(fixture.home)?.ground == ground)
 }
 
 // Any free date will do, since two clubs may agree on a day when the league doesn't play, or to

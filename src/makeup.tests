@@ -79,6 +79,29 @@ test "rest takes away just the makeup dates that are too near a match of either 
   }
 }
 
+test "a washout is the same as postponing its matches one by one, in league order" (
+  sketch: Sketch,
+  seed: u16,
+  at_ground: Small?,
+) {
+  league = sketch.league()
+  ground: GroundId? = at_ground.map(number => number % league.grounds.size)
+  before = edited_season(league, seed)
+  for date in week(0).through(week(4)) {
+    var expected = copy before, listed = List<Fixture>()
+    for fixture, status in before.statuses {
+      if status != :booked(date) and status != :clashing(date) { continue }
+      if ground is some(id) and league.teams[fixture.home].ground != id { continue }
+      postpone(edit expected, fixture)
+      listed.push(fixture)
+    }
+
+    var season = copy before
+    expect wash_out(edit season, date, ground) == listed.sorted_by(each => (each.home, each.away))
+    expect season == expected
+  }
+}
+
 type Event = postpone(u8) | rebook(u8, Small) | close(u8, Small) | move_in(u8, u8)
 
 // This goes through the season file at each step, which the claims don't cover.

@@ -223,7 +223,6 @@ fn longest_spell(venues: [Bool]) -> Int {
 // Says what's wrong with an unresolved match, and when it could be played.
 pub fn problem(season: Season, fixture: Fixture, today: Date) -> Text {
   league = season.league
-  division = league.divisions[league.teams[fixture.home].division]
   complaint = match season.statuses.get(fixture) {
     none => "has no date.\n{causes(season, fixture)}"
     some(:postponed(date)) => "was postponed from {date_text(date)}.\n"
@@ -233,7 +232,17 @@ pub fn problem(season: Season, fixture: Fixture, today: Date) -> Text {
   }
 
   offer = if season.date_of(fixture) is none { makeup_offer(season, fixture, today) } else { "" }
-  "{league.title(fixture)} ({division}) {complaint}{offer}"
+  "{full_title(league, fixture)} {complaint}{offer}"
+}
+
+pub fn washout(league: League, fixtures: [Fixture], date: Date) -> Text {
+  fixtures
+    .map(fixture => "{full_title(league, fixture)} was postponed from {date_text(date)}.\n")
+    .join("")
+}
+
+fn full_title(league: League, fixture: Fixture) -> Text {
+  "{league.title(fixture)} ({league.divisions[league.teams[fixture.home].division]})"
 }
 
 fn makeup_offer(season: Season, fixture: Fixture, today: Date) -> Text {

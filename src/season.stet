@@ -246,6 +246,13 @@ pub spec fn Season.differs_only_in(self, before: Season, fixture: Fixture) -> Bo
   }
 }
 
+// The same, for a change to several matches.
+pub spec fn Season.differs_only_among(self, before: Season, fixtures: [Fixture]) -> Bool {
+  identical(@league, before.league) and identical(@rounds, before.rounds) and every other: Fixture {
+    fixtures.has(other) or @statuses.get(other) == before.statuses.get(other)
+  }
+}
+
 // The league and every derby are as they were.
 pub spec fn Season.keeps_derbies_of(self, before: Season) -> Bool {
   identical(@league, before.league)
