@@ -68,12 +68,7 @@ pub fn rebook(edit season: Season, fixture: Fixture, date: Date, today: Date) {
 // earliest first. The date that it was postponed from isn't offered, though `rebook` accepts it.
 pub fn dates_for(season: Season, fixture: Fixture, today: Date) -> List<Date> {
   claim every date: Date {
-    result.has(date)
-      == ((season.league.playing_dates.has(date) or season.league.spare_dates.has(date))
-        and date >= today
-        and season.statuses.get(fixture) != :postponed(date)
-        and season.is_free(fixture, date)
-        and season.leaves_rest(fixture, date))
+    result.has(date) == is_makeup_date(season, fixture, date, today)
   }
 
   claim result.is_sorted()
@@ -84,13 +79,7 @@ pub fn dates_for(season: Season, fixture: Fixture, today: Date) -> List<Date> {
   for date in candidates {
     // This keeps the proof quick.
     invariant every day: Date {
-      dates.has(day)
-        == (not _rest.has(day)
-          and (season.league.playing_dates.has(day) or season.league.spare_dates.has(day))
-          and day >= today
-          and season.statuses.get(fixture) != :postponed(day)
-          and season.is_free(fixture, day)
-          and season.leaves_rest(fixture, day))
+      dates.has(day) == (not _rest.has(day) and is_makeup_date(season, fixture, day, today))
     }
 
     if date < today { continue }
@@ -103,4 +92,12 @@ pub fn dates_for(season: Season, fixture: Fixture, today: Date) -> List<Date> {
   }
 
   dates.sorted()
+}
+
+pub spec fn is_makeup_date(season: Season, fixture: Fixture, date: Date, today: Date) -> Bool {
+  (season.league.playing_dates.has(date) or season.league.spare_dates.has(date))
+    and date >= today
+    and season.statuses.get(fixture) != :postponed(date)
+    and season.is_free(fixture, date)
+    and season.leaves_rest(fixture, date)
 }

@@ -1,0 +1,50 @@
+import ./helpers { Sketch, Small, edited_season, small_league, versus, week }
+import ./league { RestDays }
+import ./season_file
+
+test "matches queue by the date that they lost, and then in league order" {
+  league = small_league(below: "closed: Seaside on {week(1)}")
+  var season = Season(league)
+  season.call_off(versus(league, "Ash", "Birch"), week(3))
+  season.call_off(versus(league, "Elm", "Ash II"), week(2))
+  season.call_off(versus(league, "Cedar", "Deal"), week(2))
+  season.call_off(versus(league, "Cedar", "Ash"), week(2))
+  season.restore(versus(league, "Deal", "Ash"), week(1))
+  season.book(versus(league, "Ash", "Cedar"), week(0))
+
+  titles = queue(season).map(fixture => league.title(fixture))
+  expect titles[..5] == ["Cedar v Ash", "Cedar v Deal", "Elm v Ash II", "Ash v Birch", "Ash v Deal"]
+  expect titles.size == 12 and not titles.has("Deal v Ash") and not titles.has("Ash v Cedar")
+}
+
+// This goes through the season file, which the claims don't cover.
+test "a saved plan is what rebooking its matches would save, and has no room for another" (
+  sketch: Sketch,
+  seed: u16,
+  rest: RestDays,
+  from: Small,
+) {
+  var league = sketch.league()
+  league.rest = rest
+  league.spare_dates.extend(week(15).through(week(16)))
+  var file = season_file.encode(edited_season(league, seed))
+  var season = season_file.decode(league, file)
+  waiting = catch_up(edit season, week(from))
+
+  for fixture in waiting.reversed() {
+    var saved = season_file.decode(league, file)
+    offered = makeup.dates_for(saved, fixture, week(from))
+    if league.derbies.has(fixture) {
+      expect season.date_of(fixture) is none
+    } else if season.date_of(fixture) is some(date) {
+      expect offered.has(date)
+      makeup.rebook(edit saved, fixture, date, week(from))
+      file = season_file.encode(saved)
+    } else {
+      expect makeup.dates_for(season, fixture, week(from)).is_empty()
+    }
+  }
+
+  expect season_file.encode(season) == file
+  expect season_file.decode(league, file).statuses == season.statuses
+}
