@@ -14,6 +14,8 @@ Build it with `stet build`, which writes the program to tmp/main.
     tmp/main postpone examples/league.txt tmp/season.csv Fenwick "Deal Town" --today 2027-09-01
     tmp/main rebook examples/league.txt tmp/season.csv Fenwick "Deal Town" 2027-12-04 --today 2027-09-01
     tmp/main washout examples/league.txt tmp/season.csv 2027-09-11
+    tmp/main catchup examples/league.txt tmp/season.csv --today 2027-09-11
+    tmp/main catchup examples/league.txt tmp/season.csv --today 2027-09-11 --save
     tmp/main show examples/league.txt tmp/season.csv
 
 - `make` builds a season and prints it. The same league and seed give the same season, so try a few
@@ -22,15 +24,24 @@ Build it with `stet build`, which writes the program to tmp/main.
 - `rebook` gives a date to a match that's postponed, clashing or without one.
 - `washout` calls off every match that's down for a date, past or future, even a derby or a clashing
   match. With `--ground GROUND`, it only calls off those at that ground.
+- `catchup` plans dates for all the waiting matches, which are those that are postponed or never had a
+  date. With `--save`, it books that plan. It lists a waiting derby, but leaves you to rebook it.
 - `show` prints a saved season. If you've added a closure since, say, it lists the matches hit by it.
 
 The makeup dates are the free playing and spare dates from today on, so a match can be brought forward.
 The date that it was postponed from isn't offered, and nor is one that leaves a team short of its
 `rest:`, but `rebook` accepts those. Leave out `--today` to go by the computer's local date.
 
-The exit code is 0 if all is well, 1 if `make` or `show` lists something as unresolved, 2 if the
-command was refused or a file couldn't be read or saved, 3 if output was lost, and 141 if it went to a
-pipe that was closed, as by `| head`.
+A plan uses makeup dates from a week after today, or from `--from DATE`, and keeps the `rest:` between
+its own matches too. Matches queue by the date that they lost, with those that never had one last, and
+then by the home team's place in the league file and the away team's. The best plan gives the most
+matches a date, and then the earliest dates to the front of the queue. With up to eight waiting, not
+counting derbies, you get the best plan. With more it may fall short, but it leaves out no match that
+would fit as the plan stands, or by moving one other match of the plan.
+
+The exit code is 0 if all is well, 1 if `make` or `show` lists something as unresolved or a plan leaves
+a match waiting, 2 if the command was refused or a file couldn't be read or saved, 3 if output was
+lost, and 141 if it went to a pipe that was closed, as by `| head`.
 
 ## The league file
 

@@ -4,6 +4,7 @@ import io
 import system
 import time { Date }
 import zone
+import ./backlog
 import ./league { Fixture, GroundId, League, TeamId }
 import ./league_file { Mistake }
 import ./makeup { Objection }
@@ -32,6 +33,8 @@ claim before season_file.encode(season) {
     or (last season_file.decode returned saved
       and if makeup.wash_out called {
         last makeup.wash_out returned listed and season.differs_only_among(saved, listed)
+      } else if backlog.catch_up called {
+        last backlog.catch_up returned listed and season.differs_only_among(saved, listed)
       } else {
         last find_fixture returned named and season.differs_only_in(saved, named)
       })
@@ -54,6 +57,8 @@ type Command =
   | rebook(league: cli.File, season: cli.File, home: Text, away: Text, date: Date)
   // call off every match on a date
   | washout(league: cli.File, season: cli.File, date: Date, Washout)
+  // plan dates for all the matches that are waiting for one
+  | catchup(league: cli.File, season: cli.File, Catchup)
 
 data Make {
   save: cli.File?,  // save the season in this new file
@@ -64,9 +69,18 @@ data Washout {
   ground: Text?,  // only call off the matches at this ground
 }
 
+data Catchup {
+  from: Date?,  // plan no match before this date, instead of a week from today
+  save: Bool,   // book the plan
+}
+
 Options is cli.Cli { command as "COMMAND" }
 Make is cli.Cli { save as "--save SEASON" }
 Washout is cli.Cli { ground as "--ground GROUND" }
+Catchup is cli.Cli { from as "--from DATE" }
+
+// How long the clubs have before the first match of a plan, unless --from says otherwise.
+const notice_days = 7
 
 // The command did nothing, for this reason.
 type Refusal { message: Text }
@@ -107,6 +121,12 @@ fn run(options: Options) -> Outcome {
     any report.whole_season(season, _) returned text {
       result.output == text and result.has_unresolved == not report.is_settled(season)
     }
+  } else if succeeds and options.command is :catchup(_, _, _) {
+    // `catchup` gives its plan, and says whether that leaves any match waiting.
+    any report.catchup(season, queue, _) returned text {
+      result.output == text
+        and result.has_unresolved == any fixture in queue { season.date_of(fixture) is none }
+    }
   } else {
     fails or not result.has_unresolved
   }
@@ -137,6 +157,7 @@ fn run(options: Options) -> Outcome {
       Outcome { output: "{season.league.title(fixture)} is now on {report.date_text(date)}.\n" }
     }
     :washout(league, file, date, choices) => washout(read_league(league), file, date, choices)
+    :catchup(league, file, choices) => catchup(read_league(league), file, choices, today)
   }
 }
 
@@ -172,6 +193,28 @@ fn washout(league: League, file: cli.File, date: Date, options: Washout) -> Outc
   })
 
   Outcome { output: report.washout(league, listed, date) }
+}
+
+fn catchup(league: League, file: cli.File, options: Catchup, today: Date) -> Outcome {
+  claim if not options.save { change_season never called }
+
+  from = options.from
+    else today.plus_days(notice_days)
+    else fail Refusal { message: "the calendar ends within a week of {today}. Pass --from" }
+  if from < today { fail Refusal { message: "{from} has passed" } }
+
+  (season, queue) = if options.save {
+    change_season(league, file, (edit saved) => backlog.catch_up(edit saved, from))
+  } else {
+    var unsaved = decode_season(league, file, io.read(file.path()))
+    listed = backlog.catch_up(edit unsaved, from)
+    (unsaved, listed)
+  }
+
+  Outcome {
+    output: report.catchup(season, queue, is_saved: options.save),
+    has_unresolved: queue.any(fixture => season.date_of(fixture) is none),
+  }
 }
 
 fn change_match(

@@ -624,3 +624,137 @@ test "a washout takes turns with another change" with scenarios {
     "show {both}",
   ]))
 }
+
+test "a wet day's matches are planned, rebooked, and called off again" with scenarios {
+  planned = """
+    Cedar v Ash (One): Sat 2027-10-16
+    Ash v Birch (One): Sat 2027-10-23
+    Deal v Elm (Two): Sat 2027-09-25
+    Fen v Gorse (Three): a derby, so rebook it yourself
+    Planned 3 of 4. Nothing is saved without --save.
+
+    """
+  rebooked = """
+    Cedar v Ash (One): Wed 2027-09-22
+    Ash v Birch (One): Sat 2027-10-16
+    Deal v Elm (Two): Wed 2027-09-22
+    Fen v Gorse (Three): a derby, so rebook it yourself
+    Rebooked 3 of 4.
+
+    """
+  with_wet_season(() => {
+    _ = run_command("washout league season 2027-09-18 --today 2027-09-17")
+    before = read_file("season")
+    expect run_command("catchup league season --today 2027-09-18")
+      == CommandResult { exit_code: 1, stdout: planned }
+    expect read_file("season") == before
+
+    expect run_command("catchup league season --from 2027-09-22 --save --today 2027-09-18")
+      == CommandResult { exit_code: 1, stdout: rebooked }
+    expect changed_rows() == [
+      "1,2027-09-18,Fen,Gorse,postponed",
+      "2,2027-09-22,Cedar,Ash,",
+      "1,2027-09-22,Deal,Elm,",
+      "3,2027-10-16,Ash,Birch,",
+    ]
+
+    expect run_command("washout league season 2027-09-22 --ground 'mill lane' --today 2027-09-23")
+      == CommandResult { stdout: "Deal v Elm (Two) was postponed from Wed 2027-09-22.\n" }
+    expect run_command("washout league season 2027-09-18 --today 2027-09-23")
+      == refused("there's no match to call off")
+  })
+}
+
+test "a plan works around rest, closures and unavailable teams" with scenarios {
+  league = """
+    dates: 2027-09-04, 2027-09-11
+    spare: 2027-09-18, 2027-09-19, 2027-09-21, 2027-09-22
+    rest: 2
+    division: One
+    team: Ash at Mill Lane
+    team: Birch at The Rec
+    division: Two
+    team: Deal at Mill Lane
+    team: Elm at The Green
+    unavailable: Elm on 2027-09-19 to 2027-09-30
+    closed: The Green on 2027-09-18
+    """
+  season = """
+    round,date,home,away,status
+    1,2027-09-04,Ash,Birch,postponed
+    2,2027-09-11,Birch,Ash,postponed
+    2,2027-09-11,Deal,Elm,postponed
+    1,,Elm,Deal,
+    """
+  plan = """
+    Ash v Birch (One): Sun 2027-09-19
+    Birch v Ash (One): Wed 2027-09-22
+    Deal v Elm (Two): Sat 2027-09-18
+    Elm v Deal (Two): no date is free
+
+    """
+  (option, count) =
+    each(("", "Planned 3 of 4. Nothing is saved without --save."), ("--save", "Rebooked 3 of 4."))
+  with_tool(() => {
+    write_file("league", league)
+    write_file("season", season)
+    expect run_command("catchup league season --today 2027-09-11 {option}")
+      == CommandResult { exit_code: 1, stdout: "{plan}{count}\n" }
+  })
+}
+
+test "a plan begins a week from today, or on any day that hasn't passed" with scenarios {
+  (options, date) = each(
+    ("--today 2027-09-15", "Wed 2027-09-22"),
+    ("--today 2027-09-16", "Sat 2027-10-16"),
+    ("--today 2027-09-22 --from 2027-09-22", "Wed 2027-09-22"),
+    ("--today 2027-09-01 --from 2027-10-17", "Sat 2027-10-23"),
+  )
+  expected = "Cedar v Ash (One): {date}\nPlanned 1 of 1. Nothing is saved without --save.\n"
+  with_wet_season(() => {
+    expect run_command("catchup league season {options}") == CommandResult { stdout: expected }
+  })
+}
+
+test "a clashing match isn't waiting, so there may be nothing to plan" with scenarios {
+  with_wet_season(() => {
+    expect run_command("catchup {both} --save").exit_code == 0
+    expect run_command("catchup {both}")
+      == CommandResult { stdout: "Planned 0 of 0. Nothing is saved without --save.\n" }
+    expect run_command("catchup {both} --save") == CommandResult { stdout: "Rebooked 0 of 0.\n" }
+    expect changed_rows() == ["2,2027-09-22,Cedar,Ash,"]
+    expect run_command("show {both}").stdout.contains("Deal v Elm (Two) is down for Sat 2027-09-18")
+  })
+}
+
+test "a catchup that's refused says why, and leaves the file alone" with scenarios {
+  (operands, message) = each(
+    ("{both} --from 2027-08-31", "2027-08-31 has passed"),
+    ("league other", "other: no such file or folder"),
+    (
+      "league season --today 9999-12-25",
+      "the calendar ends within a week of 9999-12-25. Pass --from",
+    ),
+  )
+  option = each("", "--save")
+  with_wet_season(() => {
+    expect run_command("catchup {operands} {option}") == refused(message)
+    expect read_file("season") == wet_season
+  })
+}
+
+test "whatever fails, a plan is saved whole or not at all" with scenarios {
+  with_wet_season(() => {
+    _ = run_command("washout {both} 2027-09-18")
+    check_all_or_nothing("catchup {both} --save", reads: ["show {both}"])
+  })
+}
+
+test "a plan takes turns with another change" with scenarios {
+  other =
+    each("catchup {both} --save", "rebook {both} Ash Birch 2027-09-22", "washout {both} 2027-09-25")
+  with_wet_season(() => {
+    _ = run_command("washout {both} 2027-09-18")
+    check_concurrent("catchup {both} --save", other, reads: ["show {both}"])
+  })
+}

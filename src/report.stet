@@ -241,6 +241,24 @@ pub fn washout(league: League, fixtures: [Fixture], date: Date) -> Text {
     .join("")
 }
 
+// The season has the plan booked, whether or not it has been saved.
+pub fn catchup(season: Season, queue: [Fixture], is_saved: Bool) -> Text {
+  var text = ""
+  for fixture in queue {
+    answer: Text = match season.date_of(fixture) {
+      some(date) => date_text(date)
+      none if season.league.derbies.has(fixture) => "a derby, so rebook it yourself"
+      none => "no date is free"
+    }
+
+    text += "{full_title(season.league, fixture)}: {answer}\n"
+  }
+
+  count = "{queue.count(fixture => season.date_of(fixture) is not none)} of {queue.size}"
+  if is_saved { return text + "Rebooked {count}.\n" }
+  text + "Planned {count}. Nothing is saved without --save.\n"
+}
+
 fn full_title(league: League, fixture: Fixture) -> Text {
   "{league.title(fixture)} ({league.divisions[league.teams[fixture.home].division]})"
 }
