@@ -84,11 +84,9 @@ pub fn dates_for(season: Season, fixture: Fixture, today: Date) -> List<Date> {
 
     if date < today { continue }
     if season.statuses.get(fixture) == :postponed(date) { continue }
-    if commitments.any(held => time.days_between(held, date).abs() <= season.league.rest) {
-      continue
-    }
-
-    if season.obstacle(fixture, date) is none { dates.push(date) }
+    if season.ban(fixture, date) is not none { continue }
+    number = date.day_number()
+    if commitments.all(held => (held.day - number).abs() > held.rest) { dates.push(date) }
   }
 
   dates.sorted()

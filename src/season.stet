@@ -1,8 +1,8 @@
 // The calendar of matches. Every date that's printed or saved was booked here, so this module's
 // claims hold whatever the planner proposes and whatever a file says.
-import time { Date }
+import time { Date, DayNumber }
 import ./draw { Round }
-import ./league { Fixture, League, TeamId }
+import ./league { Fixture, League, RestDays, TeamId }
 
 // A fixture that has never had a date has no status.
 pub type Status =
@@ -86,17 +86,16 @@ pub spec fn Season.leaves_rest(self, fixture: Fixture, date: Date) -> Bool {
   every other, status in @statuses {
     if other != fixture and not have_four_teams(fixture, other) {
       match status {
-        :booked(held) | :clashing(held) => clear_days(held, date) >= @league.rest
+        :booked(held) | :clashing(held) =>
+          clear_days(held.day_number(), date.day_number()) >= @league.rest
         :postponed(_) => true
       }
     }
   }
 }
 
-// The days that lie between two dates. It's -1 if they're the same.
-pub spec fn clear_days(a: Date, b: Date) -> Int {
-  max(a.day_number() - b.day_number(), b.day_number() - a.day_number()) - 1
-}
+// The days that lie between two days. It's -1 if they're the same.
+pub spec fn clear_days(a: Int, b: Int) -> Int { max(a - b, b - a) - 1 }
 
 pub fn Season.new(take league: League, take rounds: Rounds = Rounds {}) -> Season {
   claim result.statuses.is_empty()
@@ -124,19 +123,29 @@ pub fn Season.is_playing(self, team: TeamId, date: Date) -> Bool {
   @statuses.any((fixture, status) => fixture.involves(team) and status.held_date() == date)
 }
 
-// The dates of the other matches that either of the fixture's teams is down for.
-pub fn Season.commitments(self, fixture: Fixture) -> List<Date> {
+// The day of another match, and the clear days that a makeup needs from it.
+pub data Commitment { day: DayNumber, rest: RestDays }
+
+// What the fixture's teams and its ground are down for, apart from the fixture itself.
+pub fn Season.commitments(self, fixture: Fixture) -> List<Commitment> {
   claim every date: Date {
-    @leaves_rest(fixture, date) == every held in result { clear_days(held, date) >= @league.rest }
+    (@is_free(fixture, date) and @leaves_rest(fixture, date))
+      == (is_allowed(@league, fixture, date)
+        and every held in result { clear_days(held.day, date.day_number()) >= held.rest })
   }
 
-  var dates = List<Date>()
+  var found = List<Commitment>()
   for other, status in @statuses {
-    if other == fixture or not other.shares_team_with(fixture) { continue }
-    if status.held_date() is some(date) { dates.push(date) }
+    if other == fixture { continue }
+    date = status.held_date() else continue
+    if other.shares_team_with(fixture) {
+      found.push(Commitment { day: date.day_number(), rest: @league.rest })
+    } else if @league.ground_of(other) == @league.ground_of(fixture) {
+      found.push(Commitment { day: date.day_number(), rest: 0 })
+    }
   }
 
-  dates
+  found
 }
 
 // A bye's date, unless the team has since been given a match then.
@@ -177,19 +186,25 @@ pub fn Season.obstacle(self, fixture: Fixture, date: Date) -> Obstacle? {
       and @league.teams[other.home].ground == @league.teams[fixture.home].ground
   }
 
-  if not @league.has_fixture(fixture) { return :not_a_fixture }
-  if @league.blocked_dates.has(date) { return :blocked_date }
-  ground = @league.ground_of(fixture)
-  if @league.is_closed(ground, date) { return :ground_closed }
-  if @league.is_unavailable(fixture.home, date) { return :team_unavailable(fixture.home) }
-  if @league.is_unavailable(fixture.away, date) { return :team_unavailable(fixture.away) }
+  if @ban(fixture, date) is some(reason) { return reason }
 
+  ground = @league.ground_of(fixture)
   for other, status in @statuses {
     if status.held_date() != date or other == fixture { continue }
     if other.involves(fixture.home) or other.involves(fixture.away) { return :team_busy(other) }
     if @league.ground_of(other) == ground { return :ground_taken(other) }
   }
 
+  none
+}
+
+// Returns why the league file rules that date out, whatever other matches there are.
+pub fn Season.ban(self, fixture: Fixture, date: Date) -> Obstacle? {
+  if not @league.has_fixture(fixture) { return :not_a_fixture }
+  if @league.blocked_dates.has(date) { return :blocked_date }
+  if @league.is_closed(@league.ground_of(fixture), date) { return :ground_closed }
+  if @league.is_unavailable(fixture.home, date) { return :team_unavailable(fixture.home) }
+  if @league.is_unavailable(fixture.away, date) { return :team_unavailable(fixture.away) }
   none
 }
 
