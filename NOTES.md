@@ -38,6 +38,8 @@ None.
 - Postponing frees the teams and the ground for other makeups that day. If the ground is unfit, add a `closed:` line too.
 - `washout` doesn't block the date or close the ground. So if that date is still to come, `catchup` may give it to a match that lost another, unless a `blocked:` or `closed:` line is added.
 - A match only remembers the last date that it lost. If its makeup is called off too, it queues by the makeup's date.
+- Waiting derbies don't count towards the eight matches for which a plan is the best one.
+- With no `--from`, `catchup` is refused in the last week of the year 9999, where the calendar ends.
 - A waiting derby has no hold on the day in its `derby:` line, so a plan may give that day to another match.
 - Rest is counted from matches that have been played, too. A postponed match and a bye need none, and nor does a ground.
 - Of two rows in the season file that clash, the earlier keeps the date. The later is listed as unresolved, and nothing new is booked over it until it's postponed or rebooked.

@@ -82,8 +82,8 @@ spaces, such as `,,,,`, is skipped, and is left out when the file is next saved.
 ## How sure is it?
 
 **Proved,** of any season as the program holds it:
-- A season that's printed or saved has the grounds, closures, blocked dates, unavailable teams and
-  derbies of the league that was read.
+- A season that's printed or saved has the grounds, closures, blocked dates, unavailable teams, rest
+  and derbies of the league that was read.
 - No team or ground is booked twice on one day.
 - No match is booked on a blocked date, at a closed ground, or when one of its teams is unavailable.
 - Each pair in a division has one date at each home, or that match is on the unresolved list.
@@ -99,6 +99,15 @@ spaces, such as `,,,,`, is skipped, and is left out when the file is next saved.
   without a date accepts each of them, and any other date that's free and hasn't passed.
 - Any match that has a date can be postponed, and the date that it lost is kept.
 - Postponing or rebooking a match changes no other match, no round and no bye.
+- A washout postpones, from its date, exactly the matches that are down for it, at its ground if it has
+  one. A plan's queue has exactly the waiting matches. Neither changes any other match, round or bye,
+  and a plan changes no derby.
+- `catchup` writes nothing without `--save`, and with it saves the season whose plan it prints. Unless it
+  ends with code 2, 3 or 141, it exits with 1 if a match in its queue is left waiting, and with 0 if not.
+
+**Checked on every run** of `catchup`, which would crash rather than print or save a bad plan: each
+date in the plan is one of that match's makeup dates, and `rebook` accepts it after those before it. It's
+proved that a plan that passes leaves each match it dates clear of all others, with both teams rested.
 
 **Proved,** of a new season:
 - Every match is in a round, and no team has two matches in one round.
@@ -119,7 +128,10 @@ that a bye, or any match but a derby, gets a date.
 - Matching names to teams and grounds, and so which teams share a ground, and which match a command is
   about. Two spellings that differ by a letter or a mark are two grounds, so check the shared ones at
   the top of the report.
-- That today is the computer's local date, if `--today` is left out.
+- That today is the computer's local date, if `--today` is left out, and the date that a plan begins on.
+- The order of a washout's list and of a plan's queue.
+- That a plan for up to eight is the best one, which is compared with trying every plan, and that a longer
+  one leaves out no match that would fit by moving at most one other.
 - The printed words, dates, grounds and spells, which are compared with generated seasons, both new and
   edited.
 - The search for short spells and few clashes. On generated leagues, its score agrees with a plain count
@@ -130,3 +142,4 @@ that a bye, or any match but a derby, gets a date.
 That search isn't exhaustive, so another seed may fit in a match that's listed as unresolved. On four
 cores it takes under a second for 40 teams, and about 8 seconds for 8 divisions of 20, or about 20 if
 that many teams are so short of grounds that hundreds of matches can't be fitted in.
+Planning 300 waiting matches in 8 divisions of 20 takes about a second at most.

@@ -10,29 +10,77 @@ pub fn catch_up(edit season: Season, from: Date) -> List<Fixture> {
   claim every fixture: Fixture { result.has(fixture) == is_waiting(old season, fixture) }
   claim season.differs_only_among(old season, result) and season.keeps_derbies_of(old season)
 
-  // A match is either left as it was or given one of its makeup dates. With the whole plan booked,
-  // that date is clear of every other match, and leaves both teams their rest.
-  claim every fixture in result {
-    match season.date_of(fixture) {
-      none => season.statuses.get(fixture) == (old season).statuses.get(fixture)
-      some(date) => makeup.is_makeup_date(old season, fixture, date, from)
-        and season.is_free(fixture, date)
-        and season.leaves_rest(fixture, date)
-    }
-  }
+  claim every fixture in result { is_left_or_made_up(old season, season, fixture, from) }
 
   waiting = queue(season)
   fixtures = waiting.filter(fixture => not season.league.derbies.has(fixture))
   days = allot(fixtures.map(fixture => request_for(season, fixture, from)), season.league.rest)
 
-  // The search isn't proved, so each date is checked against the season as it stands by then.
   for at, fixture in fixtures {
+    invariant season.differs_only_among(old season, fixtures)
+    invariant every other in waiting { is_left_or_made_up(old season, season, other, from) }
+
     date = Date.from_day_number(days[at] else continue)
-    if not makeup.dates_for(season, fixture, from).has(date) { panic("a plan has a bad date") }
-    makeup.rebook(edit season, fixture, date, from) catch _ { panic("a plan has a match twice") }
+    spec before = season
+    book_makeup(edit season, fixture, date, from)
+    proof had_it_at_first(old season, before, fixture, date, from)
+    prove every other in waiting { is_left_or_made_up(old season, season, other, from) } by {
+      spoils_no_other(before, season, fixture, date, other)
+    }
   }
 
   waiting
+}
+
+// The search isn't proved, so each of its dates is checked against the season as it stands by then.
+fn book_makeup(edit season: Season, fixture: Fixture, date: Date, from: Date) {
+  claim makeup.is_makeup_date(old season, fixture, date, from)
+  claim (old season).date_of(fixture) is none and season.date_of(fixture) == date
+  claim season.differs_only_in(old season, fixture)
+
+  if not makeup.dates_for(season, fixture, from).has(date) { panic("a plan has a bad date") }
+  makeup.rebook(edit season, fixture, date, from) catch _ { panic("a plan has a match twice") }
+}
+
+// The match is as it was, or has one of its makeup dates. With the whole plan booked, that date is
+// clear of every other match, and leaves both teams their rest.
+spec fn is_left_or_made_up(before: Season, after: Season, fixture: Fixture, from: Date) -> Bool {
+  match after.date_of(fixture) {
+    none => after.statuses.get(fixture) == before.statuses.get(fixture)
+    some(date) => makeup.is_makeup_date(before, fixture, date, from)
+      and after.is_free(fixture, date)
+      and after.leaves_rest(fixture, date)
+  }
+}
+
+// Booking matches only takes makeup dates away from the rest.
+proof fn had_it_at_first(start: Season, now: Season, fixture: Fixture, date: Date, from: Date) {
+  require identical(now.league, start.league)
+    and now.statuses.get(fixture) == start.statuses.get(fixture)
+  require every other, status in start.statuses {
+    status is :postponed(_) or now.statuses.get(other) == status
+  }
+
+  require makeup.is_makeup_date(now, fixture, date, from)
+  claim makeup.is_makeup_date(start, fixture, date, from)
+}
+
+// A match that's clear of the others, and rested from them, leaves them clear and rested too.
+proof fn spoils_no_other(
+  before: Season,
+  after: Season,
+  fixture: Fixture,
+  date: Date,
+  other: Fixture,
+) {
+  require after.differs_only_in(before, fixture) and after.date_of(fixture) == date
+  require before.is_free(fixture, date) and before.leaves_rest(fixture, date)
+  claim after.is_free(fixture, date) and after.leaves_rest(fixture, date)
+  claim if other != fixture and before.date_of(other) is some(held) {
+    if before.is_free(other, held) and before.leaves_rest(other, held) {
+      after.is_free(other, held) and after.leaves_rest(other, held)
+    }
+  }
 }
 
 spec fn is_waiting(season: Season, fixture: Fixture) -> Bool {

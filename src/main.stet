@@ -22,6 +22,10 @@ claim before report.problem(season, _, _) {
   last league_file.parse returned league and identical(season.league, league)
 }
 
+claim before report.catchup(season, _, _) {
+  last league_file.parse returned league and identical(season.league, league)
+}
+
 claim before season_file.encode(season) {
   last league_file.parse returned league and identical(season.league, league)
 }
@@ -196,7 +200,14 @@ fn washout(league: League, file: cli.File, date: Date, options: Washout) -> Outc
 }
 
 fn catchup(league: League, file: cli.File, options: Catchup, today: Date) -> Outcome {
+  // Nothing is written without --save.
   claim if not options.save { change_season never called }
+  claim never uses files except [files.read, change_season]
+
+  // The plan that's saved is the one that's printed.
+  claim before report.catchup(shown, _, _) {
+    not options.save or (last season_file.encode(saved) returned _ and identical(saved, shown))
+  }
 
   from = options.from
     else today.plus_days(notice_days)

@@ -45,11 +45,18 @@ fn place(edit season: Season, wish: Wish, max_moves: Int, edit tried: Set<Fixtur
   tried.add(wish.fixture)
   dates = candidate_dates(season, wish)
   for date in dates {
+    invariant identical(season, old season)
+
     if try_booking(edit season, wish.fixture, date) { return true }
   }
 
   if max_moves == 0 { return false }
   for date in dates {
+    invariant season.keeps_derbies_of(old season) and identical(season.rounds, (old season).rounds)
+    invariant if (old season).keeps_days_off() { season.keeps_days_off() }
+    invariant loses_no_match(old season, season)
+    invariant season.date_of(wish.fixture) is none
+
     rival = match season.obstacle(wish.fixture, date) {
       some(:team_busy(other)) | some(:ground_taken(other)) => other
       else => continue
@@ -73,6 +80,9 @@ fn place(edit season: Season, wish: Wish, max_moves: Int, edit tried: Set<Fixtur
 }
 
 fn try_booking(edit season: Season, fixture: Fixture, date: Date) -> Bool {
+  claim if result { season.date_of(fixture) == date } else { identical(season, old season) }
+  claim season.differs_only_in(old season, fixture)
+
   season.book(fixture, date) catch _ { return false }
   true
 }
