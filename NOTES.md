@@ -1,7 +1,7 @@
 # Notes
 
 ## Open questions
-None.
+- The ticket for `switch` doesn't say what happens if one of the two matches can't be played on its new date, as when the other ground is closed or taken. To keep rules 2 and 4, the whole switch is refused. If it's only the return date that's no good, postpone the return match and then switch. Should `switch` do that by itself?
 
 ## Rules that must always hold
 1. Each pair in a division meets exactly once at each home, or the missing match is listed.
@@ -16,6 +16,8 @@ None.
 10. `rebook` would accept every date in a plan, one after another, and each leaves both teams their rest.
 11. `washout` and `catchup` change only the matches that they list, all together or not at all, and no round or bye.
 12. With up to eight matches waiting, a plan is the best one. With more, it never leaves out a match that would fit as it stands, or by moving one other match of the plan.
+13. After a switch, every team has the same opponents on the same days and in the same rounds as before.
+14. A switch changes a match and its return together or not at all, and no other match or bye.
 
 ## Other rules
 - "At once" means on the same day, so a ground holds one match a day.
@@ -41,6 +43,10 @@ None.
 - Waiting derbies don't count towards the eight matches for which a plan is the best one.
 - With no `--from`, `catchup` is refused in the last week of the year 9999, where the calendar ends.
 - A waiting derby has no hold on the day in its `derby:` line, so a plan may give that day to another match.
+- A switch is refused if `rebook` would find either match's new date taken or ruled out, in the same words. So a clash that the other ground doesn't cure, such as a blocked date or an unavailable team, stops it too.
+- Of several reasons to refuse a switch, the first of these is given: no date to keep, a day that has passed, what's in the way on the named match's day, and what's in the way on the return's.
+- A switch frees the ground that a match leaves. A match that only clashed with it there keeps its row, and is no longer listed as clashing.
+- In a switch, a match that has no round's number, or no row, passes that on: the other is left with no number.
 - Rest is counted from matches that have been played, too. A postponed match and a bye need none, and nor does a ground.
 - Of two rows in the season file that clash, the earlier keeps the date. The later is listed as unresolved, and nothing new is booked over it until it's postponed or rebooked.
 - A match is at its home team's ground as the league file has it now, even if it has been played.
