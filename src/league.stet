@@ -116,6 +116,8 @@ pub fn League.title(self, fixture: Fixture) -> Text {
   "{@teams[fixture.home].name} v {@teams[fixture.away].name}"
 }
 
+pub fn Fixture.return_match(self) -> Fixture { Fixture { home: @away, away: @home } }
+
 pub fn Fixture.involves(self, team: TeamId) -> Bool { @home == team or @away == team }
 
 pub fn Fixture.shares_team_with(self, other: Fixture) -> Bool {

@@ -1,4 +1,4 @@
-// Postponing matches, and finding them new dates.
+// Postponing matches, finding them new dates, and switching them to the other team's ground.
 import time { Date }
 import ./league { Fixture, GroundId }
 import ./season { Obstacle, Season }
@@ -8,6 +8,9 @@ pub type Objection =
   | already_booked(Date)
   | has_passed(Date)
   | not_free(Date, Obstacle)
+  | no_date_to_keep
+  | too_late_to_switch(Date)
+  | return_not_free(Date, Obstacle)  // The return match can't have this date.
 
 // Postponing a match that's already postponed changes nothing.
 pub fn postpone(edit season: Season, fixture: Fixture) {
@@ -62,6 +65,33 @@ pub fn rebook(edit season: Season, fixture: Fixture, date: Date, today: Date) {
   if season.date_of(fixture) is some(booked) { fail Objection.already_booked(booked) }
   if date < today { fail Objection.has_passed(date) }
   season.book(fixture, date) catch obstacle { fail Objection.not_free(date, obstacle) }
+}
+
+// The match and its return trade dates and rounds. If the return is waiting, the match waits in its
+// place. Each date moves to the other ground, so it has to be booked afresh.
+pub fn switch(edit season: Season, fixture: Fixture, today: Date) {
+  return_match = fixture.return_match()
+  return_status = season.statuses.get(return_match)
+  kept = season.statuses.get(fixture)?.held_date() else fail Objection.no_date_to_keep
+  earlier = min(kept, return_status?.held_date() else kept)
+  if earlier < today { fail Objection.too_late_to_switch(earlier) }
+
+  var switched = copy season
+  switched.unbook_in_order(fixture)
+  switched.book(return_match, kept) catch obstacle {
+    fail Objection.return_not_free(kept, obstacle)
+  }
+
+  match return_status {
+    some(:booked(date)) | some(:clashing(date)) => switched.book(fixture, date) catch obstacle {
+      fail Objection.not_free(date, obstacle)
+    }
+    some(:postponed(lost)) => switched.call_off(fixture, lost)
+    none => {}
+  }
+
+  switched.trade_rounds(fixture, return_match)
+  season = switched
 }
 
 // The playing and spare dates on which the match could still be played with both teams rested,

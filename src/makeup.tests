@@ -102,6 +102,91 @@ test "a washout is the same as postponing its matches one by one, in league orde
   }
 }
 
+test "a switch moves a match off a closed ground, and its return off another" {
+  league = small_league(below: "closed: Mill Lane on {week(0)}\nclosed: The Rec on {week(3)}")
+  (fixture, back) = (versus(league, "Ash", "Birch"), versus(league, "Birch", "Ash"))
+  var season = Season(league)
+  season.restore(fixture, week(0))
+  season.restore(back, week(3))
+  switch(edit season, fixture, today: week(0))
+  expect season.date_of(back) == week(0) and season.date_of(fixture) == week(3)
+  expect switch(edit season, back, today: week(0)) fails :return_not_free(_, :ground_closed)
+}
+
+test "a match can't be switched with a return that's down for the same day" {
+  league = small_league()
+  fixtures = [versus(league, "Ash", "Birch"), versus(league, "Birch", "Ash")]
+  var season = Season(league)
+  for fixture in fixtures { season.restore(fixture, week(0)) }
+  expect switch(edit season, fixtures[each(0, 1)], week(0)) fails :not_free(_, :team_busy(_))
+}
+
+test "of two matches that clash at the ground that a switch frees, the earlier row gets it" {
+  league = small_league(below: "division: Three\nteam: Fir at Mill Lane\nteam: Gorse at The Common")
+  file = """
+    round,date,home,away,status
+    1,{week(0)},Ash,Birch,
+    1,{week(0)},Fir,Gorse,
+    1,{week(0)},Ash II,Elm,
+    """
+  var season = season_file.decode(league, file)
+  switch(edit season, versus(league, "Ash", "Birch"), week(0))
+  saved = season_file.decode(league, season_file.encode(season))
+  expect saved.statuses[versus(league, "Fir", "Gorse")] == :booked(week(0))
+  expect saved.statuses[versus(league, "Ash II", "Elm")] == :clashing(week(0))
+}
+
+// This goes through the season file, which the claims don't cover.
+test "a switch turns round the names in two rows, if postponing and rebooking could move them" (
+  sketch: Sketch,
+  seed: u16,
+  rest: RestDays,
+  today: Small,
+) {
+  var league = sketch.league()
+  league.rest = rest
+  file = season_file.encode(edited_season(league, seed))
+  before = season_file.decode(league, file)
+  for fixture in league.fixtures() {
+    var season = copy before
+    switch(edit season, fixture, week(today / 4)) catch _ {
+      expect season == before and not can_switch_by_hand(before, fixture, week(today / 4))
+      continue
+    }
+
+    expect can_switch_by_hand(before, fixture, week(today / 4))
+    (home, away) = (league.teams[fixture.home].name, league.teams[fixture.away].name)
+    (named, turned) = (",{home},{away},", ",{away},{home},")
+    expected = file.replace(named, "*").replace(turned, named).replace("*", turned)
+    saved = season_file.encode(season)
+    expect saved.lines().sorted() == expected.lines().sorted()
+
+    // What was booked is still booked when the file is next read.
+    loaded = season_file.decode(league, saved)
+    for other, status in season.statuses {
+      if status is :booked(date) { expect loaded.date_of(other) == date }
+    }
+
+    expect_no_double_booking(loaded)
+  }
+}
+
+// Two postponements and two rebookings, or one of each if the return match is waiting.
+fn can_switch_by_hand(before: Season, fixture: Fixture, today: Date) -> Bool {
+  back = Fixture { home: fixture.away, away: fixture.home }
+  kept = before.statuses.get(fixture)?.held_date() else return false
+  return_date = before.statuses.get(back)?.held_date()
+  var season = copy before
+  postpone(edit season, fixture)
+  if return_date is not none { postpone(edit season, back) }
+  rebook(edit season, back, kept, today) catch _ { return false }
+  if return_date is some(date) {
+    rebook(edit season, fixture, date, today) catch _ { return false }
+  }
+
+  true
+}
+
 type Event = postpone(u8) | rebook(u8, Small) | close(u8, Small) | move_in(u8, u8)
 
 // This goes through the season file at each step, which the claims don't cover.

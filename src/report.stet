@@ -321,6 +321,10 @@ pub fn objection_text(league: League, fixture: Fixture, objection: Objection) ->
     :has_passed(date) => "{date} has passed. If the match was played then, add --today {date}"
     :not_free(date, obstacle) =>
       "{title} can't be on {date_text(date)}: {obstacle_text(league, fixture, obstacle)}"
+    :no_date_to_keep => "{title} has no date to keep"
+    :too_late_to_switch(date) => "{date} has passed"
+    :return_not_free(date, obstacle) =>
+      objection_text(league, fixture.return_match(), :not_free(date, obstacle))
   }
 }
 

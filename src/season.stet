@@ -28,6 +28,13 @@ pub fn Rounds.has_bye_on(self, date: Date, fixture: Fixture) -> Bool {
   @byes.any(bye => bye.date == date and fixture.involves(bye.team))
 }
 
+// A match that's in no round leaves the other in none.
+pub fn Rounds.trade(edit self, a: Fixture, b: Fixture) {
+  (first, second) = (@by_fixture.swap_remove(a), @by_fixture.swap_remove(b))
+  if first is some(round) { @by_fixture[b] = round }
+  if second is some(round) { @by_fixture[a] = round }
+}
+
 pub type Season {
   pub readonly league: League,
   pub readonly rounds: Rounds,
@@ -105,6 +112,8 @@ pub fn Season.new(take league: League, take rounds: Rounds = Rounds {}) -> Seaso
 }
 
 pub fn Season.set_rounds(edit self, take rounds: Rounds) { @rounds = rounds }
+
+pub fn Season.trade_rounds(edit self, a: Fixture, b: Fixture) { @rounds.trade(a, b) }
 
 pub fn Season.date_of(self, fixture: Fixture) -> Date? {
   if @statuses.get(fixture) is some(:booked(date)) { date } else { none }
@@ -252,6 +261,12 @@ pub fn Season.unbook(edit self, fixture: Fixture) {
   claim not @statuses.has(fixture) and @differs_only_in(old self, fixture)
 
   _ = @statuses.swap_remove(fixture)
+}
+
+// The same, but slower, for a season that was read from a file. It keeps the other matches in
+// order, which decides which of two clashing ones gets a date that comes free.
+pub fn Season.unbook_in_order(edit self, fixture: Fixture) {
+  @statuses.retain((other, _) => other != fixture)
 }
 
 // The league, the rounds, the byes and every other match are as they were.
