@@ -13,6 +13,7 @@ Build it with `stet build`, which writes the program to tmp/main.
     tmp/main make examples/league.txt --save tmp/season.csv
     tmp/main postpone examples/league.txt tmp/season.csv Fenwick "Deal Town" --today 2027-09-01
     tmp/main rebook examples/league.txt tmp/season.csv Fenwick "Deal Town" 2027-12-04 --today 2027-09-01
+    tmp/main switch examples/league.txt tmp/season.csv Fenwick "Deal Town" --today 2027-09-01
     tmp/main washout examples/league.txt tmp/season.csv 2027-09-11
     tmp/main catchup examples/league.txt tmp/season.csv --today 2027-09-11
     tmp/main catchup examples/league.txt tmp/season.csv --today 2027-09-11 --save
@@ -22,6 +23,8 @@ Build it with `stet build`, which writes the program to tmp/main.
   seeds and save the one you like. It never overwrites a file.
 - `postpone` calls a match off and lists its makeup dates. Name the home team first.
 - `rebook` gives a date to a match that's postponed, clashing or without one.
+- `switch` keeps a match's day but plays it at the visitors' ground: the match and its return trade dates
+  and rounds. Name the match as it stands now, home team first.
 - `washout` calls off every match that's down for a date, past or future, even a derby or a clashing
   match. With `--ground GROUND`, it only calls off those at that ground.
 - `catchup` plans dates for all the waiting matches, which are those that are postponed or never had a
@@ -31,6 +34,12 @@ Build it with `stet build`, which writes the program to tmp/main.
 The makeup dates are the free playing and spare dates from today on, so a match can be brought forward.
 The date that it was postponed from isn't offered, and nor is one that leaves a team short of its
 `rest:`, but `rebook` accepts those. Leave out `--today` to go by the computer's local date.
+
+A switch works on a derby, whose `derby:` line you change yourself, and on a match that's clashing
+because its ground is closed. It ignores `rest:`. If the return match is waiting for a date, the named
+match waits in its place. A switch is refused if the named match is waiting, if either is down for a day
+before today, or if either can't be played on its new date, as when that ground is closed or taken. If
+only the return's date is no good, postpone the return match and then switch.
 
 A plan uses makeup dates from a week after today, or from `--from DATE`, and keeps the `rest:` between
 its own matches too. Matches queue by the date that they lost, with those that never had one last, and

@@ -59,6 +59,8 @@ type Command =
   | postpone(league: cli.File, season: cli.File, home: Text, away: Text)
   // give a date to a match that has none
   | rebook(league: cli.File, season: cli.File, home: Text, away: Text, date: Date)
+  // play a match at the other team's ground, and turn its return round too
+  | switch(league: cli.File, season: cli.File, home: Text, away: Text)
   // call off every match on a date
   | washout(league: cli.File, season: cli.File, date: Date, Washout)
   // plan dates for all the matches that are waiting for one
@@ -159,6 +161,16 @@ fn run(options: Options) -> Outcome {
         (edit saved, chosen) => makeup.rebook(edit saved, chosen, date, today),
       )
       Outcome { output: "{season.league.title(fixture)} is now on {report.date_text(date)}.\n" }
+    }
+    :switch(league, file, home, away) => {
+      (season, fixture) = change_match(
+        read_league(league),
+        file,
+        home,
+        away,
+        (edit saved, chosen) => makeup.switch(edit saved, chosen, today),
+      )
+      Outcome { output: report.switch(season, fixture) }
     }
     :washout(league, file, date, choices) => washout(read_league(league), file, date, choices)
     :catchup(league, file, choices) => catchup(read_league(league), file, choices, today)

@@ -235,6 +235,18 @@ pub fn problem(season: Season, fixture: Fixture, today: Date) -> Text {
   "{full_title(league, fixture)} {complaint}{offer}"
 }
 
+// The season has the switch made. The return match comes first, since it has the day that was kept.
+pub fn switch(season: Season, fixture: Fixture) -> Text {
+  whereabouts(season, fixture.return_match()) + whereabouts(season, fixture)
+}
+
+fn whereabouts(season: Season, fixture: Fixture) -> Text {
+  league = season.league
+  title = league.title(fixture)
+  date = season.date_of(fixture) else return "{title} is now waiting for a date.\n"
+  "{title} is now on {date_text(date)}, at {league.grounds[league.ground_of(fixture)]}.\n"
+}
+
 pub fn washout(league: League, fixtures: [Fixture], date: Date) -> Text {
   fixtures
     .map(fixture => "{full_title(league, fixture)} was postponed from {date_text(date)}.\n")
