@@ -108,6 +108,10 @@ spaces, such as `,,,,`, is skipped, and is left out when the file is next saved.
   without a date accepts each of them, and any other date that's free and hasn't passed.
 - Any match that has a date can be postponed, and the date that it lost is kept.
 - Postponing or rebooking a match changes no other match, no round and no bye.
+- A switch trades the dates and rounds of a match and its return, or changes nothing. It changes no other
+  match and no bye, and every team has the same opponents on the same days and in the same rounds.
+- A switch is accepted exactly when the named match is down for a day, its return is waiting or is down
+  for another, and each such day hasn't passed and is free for the match at the other ground.
 - A washout postpones, from its date, exactly the matches that are down for it, at its ground if it has
   one. A plan's queue has exactly the waiting matches. Neither changes any other match, round or bye,
   and a plan changes no derby.
@@ -138,6 +142,7 @@ that a bye, or any match but a derby, gets a date.
   about. Two spellings that differ by a letter or a mark are two grounds, so check the shared ones at
   the top of the report.
 - That today is the computer's local date, if `--today` is left out, and the date that a plan begins on.
+- Which reason is given for refusing a switch, and which day is named if both have passed.
 - The order of a washout's list and of a plan's queue.
 - That a plan for up to eight is the best one, which is compared with trying every plan, and that a longer
   one leaves out no match that would fit by moving at most one other.

@@ -26,12 +26,16 @@ claim before report.catchup(season, _, _) {
   last league_file.parse returned league and identical(season.league, league)
 }
 
+claim before report.switch(season, _) {
+  last league_file.parse returned league and identical(season.league, league)
+}
+
 claim before season_file.encode(season) {
   last league_file.parse returned league and identical(season.league, league)
 }
 
 // A season that was read from a file is saved with no change but to the match that was named, or to
-// those that the command lists.
+// those that the command lists. A switch is saved whole, and changes the named match's return too.
 claim before season_file.encode(season) {
   not season_file.decode called
     or (last season_file.decode returned saved
@@ -39,6 +43,8 @@ claim before season_file.encode(season) {
         last makeup.wash_out returned listed and season.differs_only_among(saved, listed)
       } else if backlog.catch_up called {
         last backlog.catch_up returned listed and season.differs_only_among(saved, listed)
+      } else if makeup.switch called {
+        last find_fixture returned named and makeup.is_switch(saved, season, named)
       } else {
         last find_fixture returned named and season.differs_only_in(saved, named)
       })

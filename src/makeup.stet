@@ -1,7 +1,8 @@
 // Postponing matches, finding them new dates, and switching them to the other team's ground.
 import time { Date }
+import ./draw { Round }
 import ./league { Fixture, GroundId }
-import ./season { Obstacle, Season }
+import ./season { Obstacle, Season, are_apart, is_allowed }
 
 pub type Objection =
   | has_no_date
@@ -70,6 +71,23 @@ pub fn rebook(edit season: Season, fixture: Fixture, date: Date, today: Date) {
 // The match and its return trade dates and rounds. If the return is waiting, the match waits in its
 // place. Each date moves to the other ground, so it has to be booked afresh.
 pub fn switch(edit season: Season, fixture: Fixture, today: Date) {
+  claim succeeds == can_switch(old season, fixture, today)
+  claim if succeeds {
+    is_switch(old season, season, fixture)
+  } else {
+    identical(season, old season)
+  }
+
+  // Every team has the same opponents on the same days, and in the same rounds.
+  claim every pair: Fixture {
+    (every date: Date {
+      meets_on(season, pair, date) == meets_on(old season, pair, date)
+    })
+      and every round: Round {
+        meets_in(season, pair, round) == meets_in(old season, pair, round)
+      }
+  }
+
   return_match = fixture.return_match()
   return_status = season.statuses.get(return_match)
   kept = season.statuses.get(fixture)?.held_date() else fail Objection.no_date_to_keep
@@ -93,6 +111,64 @@ pub fn switch(edit season: Season, fixture: Fixture, today: Date) {
   switched.trade_rounds(fixture, return_match)
   season = switched
 }
+
+// The match is down for a day, and its return is waiting or is down for another. Each of those days
+// is still to come, and would do at the other ground.
+spec fn can_switch(season: Season, fixture: Fixture, today: Date) -> Bool {
+  back = turned(fixture)
+  season.statuses.get(fixture)?.held_date() is some(kept)
+    and kept >= today
+    and has_room(season, back, kept)
+    and match season.statuses.get(back)?.held_date() {
+      some(date) => date != kept and date >= today and has_room(season, fixture, date)
+      none => true
+    }
+}
+
+// The date is free for the match, if its return is left out of account.
+spec fn has_room(season: Season, fixture: Fixture, date: Date) -> Bool {
+  is_allowed(season.league, fixture, date) and every other, status in season.statuses {
+    if other != fixture and other != turned(fixture) and status.held_date() == date {
+      are_apart(season.league, fixture, other)
+    }
+  }
+}
+
+// The match and its return have traded places, and the league, the byes and every other match are
+// as they were.
+pub spec fn is_switch(before: Season, after: Season, fixture: Fixture) -> Bool {
+  takes_place_of(before, after, fixture, turned(fixture))
+    and takes_place_of(before, after, turned(fixture), fixture)
+    and identical(after.league, before.league)
+    and after.rounds.byes == before.rounds.byes
+    and every other: Fixture {
+      if other != fixture and other != turned(fixture) {
+        after.statuses.get(other) == before.statuses.get(other)
+          and after.rounds.by_fixture.get(other) == before.rounds.by_fixture.get(other)
+      }
+    }
+}
+
+// The fixture has the other's round, and is booked on the other's day or is waiting as it was.
+spec fn takes_place_of(before: Season, after: Season, fixture: Fixture, other: Fixture) -> Bool {
+  after.rounds.by_fixture.get(fixture) == before.rounds.by_fixture.get(other)
+    and match before.statuses.get(other) {
+      some(:booked(date)) | some(:clashing(date)) => after.statuses.get(fixture) == :booked(date)
+      else => after.statuses.get(fixture) == before.statuses.get(other)
+    }
+}
+
+// The two teams are down to play each other that day, at either ground.
+spec fn meets_on(season: Season, pair: Fixture, date: Date) -> Bool {
+  season.statuses.get(pair)?.held_date() == date
+    or season.statuses.get(turned(pair))?.held_date() == date
+}
+
+spec fn meets_in(season: Season, pair: Fixture, round: Round) -> Bool {
+  season.rounds.by_fixture.get(pair) == round or season.rounds.by_fixture.get(turned(pair)) == round
+}
+
+spec fn turned(fixture: Fixture) -> Fixture { Fixture { home: fixture.away, away: fixture.home } }
 
 // The playing and spare dates on which the match could still be played with both teams rested,
 // earliest first. The date that it was postponed from isn't offered, though `rebook` accepts it.

@@ -266,6 +266,8 @@ pub fn Season.unbook(edit self, fixture: Fixture) {
 // The same, but slower, for a season that was read from a file. It keeps the other matches in
 // order, which decides which of two clashing ones gets a date that comes free.
 pub fn Season.unbook_in_order(edit self, fixture: Fixture) {
+  claim not @statuses.has(fixture) and @differs_only_in(old self, fixture)
+
   @statuses.retain((other, _) => other != fixture)
 }
 
