@@ -1,6 +1,6 @@
 #!/bin/sh
-# Washes out four Saturdays in 8 divisions of 20, and plans the 320 matches within ten seconds. The
-# saved file is checked with awk, which shares no code with the program.
+# Washes out four Saturdays in 8 divisions of 20, plans the 320 matches within ten seconds, and then
+# switches a match. The saved file is checked with awk and sed, which share no code with the program.
 set -eu
 
 awk 'BEGIN {
@@ -64,3 +64,9 @@ awk -F, "$calendar"'
     if (matches != 8 * 20 * 19) wrong("matches are missing")
     exit failed
   }' before.csv season.csv
+
+# A switch in a season of this size turns round the names in two rows, and changes no other.
+sed 's/,0_19,0_10,/,*,/; s/,0_10,0_19,/,0_19,0_10,/; s/,\*,/,0_10,0_19,/' season.csv | sort > expected
+timeout 10 "$PROGRAM" switch league.txt season.csv 0_19 0_10 --today 2027-08-29 > switched
+[ "$(head -n 1 switched)" = "0_10 v 0_19 is now on Sat 2027-10-16, at G0_10." ]
+sort season.csv | cmp - expected
