@@ -90,37 +90,41 @@ spaces, such as `,,,,`, is skipped, and is left out when the file is next saved.
 
 ## How sure is it?
 
-**Proved,** of any season as the program holds it:
+Here a match is *booked* if it has a date that it can be played on. If an edit to either file puts a match
+on a day when it can't be played, it's *clashing* instead. It keeps its row in the season file, so that file
+can still have two matches at one ground on one day.
+
+**Proved,** of any season:
 - A season that's printed or saved has the grounds, closures, blocked dates, unavailable teams, rest
   and derbies of the league that was read.
 - No team or ground is booked twice on one day.
 - No match is booked on a blocked date, at a closed ground, or when one of its teams is unavailable.
-- Each pair in a division has one date at each home, or that match is on the unresolved list.
-- That list has just the matches without a date and the derbies on the wrong day. Each gets a paragraph
-  under UNRESOLVED, and so does each division with unequal byes.
+- Each pair in a division is booked once at each home, or that match is on the unresolved list.
+- That list has just the waiting matches, the clashing ones and the derbies on the wrong day. Each gets a
+  paragraph under UNRESOLVED, and so does each division with unequal byes.
 - Once the command line has been accepted, a command that's refused, or can't read or save a file,
   exits with 2.
 - Unless they end with code 2, 3 or 141, `make` and `show` print a report that ends with those
   paragraphs, and exit with 1 if there's any such match or division, and with 0 if there's none.
-- `make` saves no season but the one that it has made for printing.
+- `make` saves no season but the one that it has just made.
 - The makeup dates are exactly the free playing and spare dates from today on that leave both teams
-  their rest, earliest first, other than the date that the match was postponed from. Rebooking a match
-  without a date accepts each of them, and any other date that's free and hasn't passed.
+  their rest, earliest first, other than the date that the match was postponed from. A waiting or
+  clashing match can be rebooked on any of them, or on any other date that's free and hasn't passed.
 - Any match that has a date can be postponed, and the date that it lost is kept.
 - Postponing or rebooking a match changes no other match, no round and no bye.
 - A switch trades the dates and rounds of a match and its return, or changes nothing. It changes no other
   match and no bye, and every team has the same opponents on the same days and in the same rounds.
-- A switch is accepted exactly when the named match is down for a day, its return is waiting or is down
-  for another, and each such day hasn't passed and is free for the match at the other ground.
-- A washout postpones, from its date, exactly the matches that are down for it, at its ground if it has
-  one. A plan's queue has exactly the waiting matches. Neither changes any other match, round or bye,
-  and a plan changes no derby.
+- A switch is accepted exactly when the named match is down for a day that hasn't passed and is free at
+  the other ground, and its return is either waiting or down for a different day of which the same is true.
+- A washout postpones exactly the matches that are down for its date, or just those at the ground that
+  it names, and keeps the date that they lost. It changes no other match, no round and no bye.
+- A plan's queue has exactly the waiting matches. A plan changes no other match, and no derby, round or bye.
 - `catchup` writes nothing without `--save`, and with it saves the season whose plan it prints. Unless it
   ends with code 2, 3 or 141, it exits with 1 if a match in its queue is left waiting, and with 0 if not.
 
 **Checked on every run** of `catchup`, which would crash rather than print or save a bad plan: each
-date in the plan is one of that match's makeup dates, and `rebook` accepts it after those before it. It's
-proved that a plan that passes leaves each match it dates clear of all others, with both teams rested.
+date in the plan is one of that match's makeup dates, and `rebook` accepts it after those before it. If a
+plan passes, it's proved that none of its matches clashes with any other, and that their teams have their rest.
 
 **Proved,** of a new season:
 - Every match is in a round, and no team has two matches in one round.
@@ -136,11 +140,16 @@ a paragraph is worded. They're about commands that finish, and don't rule out a 
 that a bye, or any match but a derby, gets a date.
 
 **Only tested:**
+- That each command applies the rules above to the dates and the ground that you typed, `--today` included.
+- That `postpone`, `rebook` and `washout` save the change that they report. It's proved that they save no
+  change to any other match.
+- That `make` prints the season that it saves, and `show` prints the one in the file.
+- That a new season uses only playing dates, except for derbies.
 - Reading the league file and its comments, and reading and saving the season file (with crashes, and
   two commands at once).
 - Matching names to teams and grounds, and so which teams share a ground, and which match a command is
-  about. Two spellings that differ by a letter or a mark are two grounds, so check the shared ones at
-  the top of the report.
+  about. Two spellings that differ by a letter, a mark or a missing space, such as `Hill Top` and `Hilltop`,
+  are two grounds. So check the shared ones at the top of the report.
 - That today is the computer's local date, if `--today` is left out, and the date that a plan begins on.
 - Which reason is given for refusing a switch, and which day is named if both have passed.
 - The order of a washout's list and of a plan's queue.
