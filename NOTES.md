@@ -1,7 +1,7 @@
 # Notes
 
 ## Open questions
-- The ticket for `switch` doesn't say what happens if one of the two matches can't be played on its new date, as when the other ground is closed or taken. To keep rules 2 and 4, the whole switch is refused. If it's only the return date that's no good, postpone the return match and then switch. Should `switch` do that by itself?
+None.
 
 ## Rules that must always hold
 1. Each pair in a division meets exactly once at each home, or the missing match is listed.
@@ -43,7 +43,7 @@
 - Waiting derbies don't count towards the eight matches for which a plan is the best one.
 - With no `--from`, `catchup` is refused in the last week of the year 9999, where the calendar ends.
 - A waiting derby has no hold on the day in its `derby:` line, so a plan may give that day to another match.
-- A switch is refused if `rebook` would find either match's new date taken or ruled out, in the same words. So a clash that the other ground doesn't cure, such as a blocked date or an unavailable team, stops it too.
+- A switch is refused if `rebook` would find either match's new date taken or ruled out, in the same words. So a clash that the other ground doesn't cure, such as a blocked date or an unavailable team, stops it too. It never postpones the return to make way, since calling a match off is the secretary's decision.
 - Of several reasons to refuse a switch, the first of these is given: no date to keep, a day that has passed, what's in the way on the named match's day, and what's in the way on the return's.
 - A switch frees the ground that a match leaves. A match that only clashed with it there keeps its row, and is no longer listed as clashing.
 - In a switch, a match that has no round's number, or no row, passes that on: the other is left with no number.
