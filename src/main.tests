@@ -922,3 +922,127 @@ test "a switch takes turns with another change" with scenarios {
   other = each("switch {both} Ash Birch", "switch {both} Ash Cedar", "postpone {both} Birch Ash")
   with_trio_season(() => check_concurrent("switch {both} Ash Birch", other, reads: ["show {both}"]))
 }
+
+test "a ground is booked once a day however it's spelled, and printed as it first was"
+    with scenarios {
+  league = """
+    dates: 2027-09-04, 2027-09-11
+    spare: 2027-09-18
+    division: One
+    team: Ash at Hill Top
+    team: Birch at Pitch 'A'
+    division: Two
+    team: Cedar at Pitch «A»
+    team: Deal at Kadıköy
+    division: Three
+    team: Elm at Hilltop
+    team: Fen at Pitch B
+    division: Four
+    team: Gorse at KADIKÖY
+    team: Holt at Hill Top 2
+    """
+  season = """
+    round,date,home,away,status
+    1,2027-09-04,Birch,Ash,
+    1,2027-09-04,Cedar,Deal,
+    1,2027-09-04,Elm,Fen,
+    1,2027-09-04,Holt,Gorse,
+    2,2027-09-11,Ash,Birch,
+    2,2027-09-11,Deal,Cedar,
+    2,2027-09-11,Fen,Elm,
+    2,2027-09-11,Gorse,Holt,
+    """
+  expected = """
+    6 of 8 matches have a date.
+    Hill Top is shared by Ash and Elm.
+    Pitch 'A' is shared by Birch and Cedar.
+    Kadıköy is shared by Deal and Gorse.
+
+    BY DATE
+
+    Sat 2027-09-04
+      One    round 1  Birch v Ash   Pitch 'A'
+      Three  round 1  Elm v Fen     Hill Top
+      Four   round 1  Holt v Gorse  Hill Top 2
+
+    Sat 2027-09-11
+      One    round 2  Ash v Birch   Hill Top
+      Two    round 2  Deal v Cedar  Kadıköy
+      Three  round 2  Fen v Elm     Pitch B
+
+    BY TEAM
+
+    Ash (One): 1 home, 1 away, longest spell 1
+      Sat 2027-09-04  round 1  away  Birch  Pitch 'A'
+      Sat 2027-09-11  round 2  home  Birch  Hill Top
+
+    Birch (One): 1 home, 1 away, longest spell 1
+      Sat 2027-09-04  round 1  home  Ash  Pitch 'A'
+      Sat 2027-09-11  round 2  away  Ash  Hill Top
+
+    Cedar (Two): 0 home, 1 away, longest spell 1
+      Sat 2027-09-11  round 2  away  Deal  Kadıköy
+      no date         round 1  home  Deal  Pitch 'A'
+
+    Deal (Two): 1 home, 0 away, longest spell 1
+      Sat 2027-09-11  round 2  home  Cedar  Kadıköy
+      no date         round 1  away  Cedar  Pitch 'A'
+
+    Elm (Three): 1 home, 1 away, longest spell 1
+      Sat 2027-09-04  round 1  home  Fen  Hill Top
+      Sat 2027-09-11  round 2  away  Fen  Pitch B
+
+    Fen (Three): 1 home, 1 away, longest spell 1
+      Sat 2027-09-04  round 1  away  Elm  Hill Top
+      Sat 2027-09-11  round 2  home  Elm  Pitch B
+
+    Gorse (Four): 0 home, 1 away, longest spell 1
+      Sat 2027-09-04  round 1  away  Holt  Hill Top 2
+      no date         round 2  home  Holt  Kadıköy
+
+    Holt (Four): 1 home, 0 away, longest spell 1
+      Sat 2027-09-04  round 1  home  Gorse  Hill Top 2
+      no date         round 2  away  Gorse  Kadıköy
+
+    UNRESOLVED
+
+    Cedar v Deal (Two) is down for Sat 2027-09-04, but Pitch 'A' is taken by Birch v Ash.
+      Makeup dates:
+        Sat 2027-09-18
+
+    Gorse v Holt (Four) is down for Sat 2027-09-11, but Kadıköy is taken by Deal v Cedar.
+      Makeup dates:
+        Sat 2027-09-18
+
+    """
+  with_tool(() => {
+    write_file("league", league)
+    write_file("season", season)
+    expect run_command("show {both}") == CommandResult { exit_code: 1, stdout: expected }
+  })
+}
+
+test "make keeps apart two teams that spell their ground differently" with scenarios {
+  (first, second) = each(
+    ("Hill Top", "Hilltop"),
+    ("Pitch 'A'", "Pitch «A»"),
+    ("St Mary's", "St. Mary's"),
+    ("Kadıköy", "KADIKÖY"),
+  )
+  league = """
+    dates: 2027-09-04, 2027-09-11
+    division: One
+    team: Ash at {first}
+    team: Birch at The Rec
+    division: Two
+    team: Cedar at {second}
+    team: Deal at Seaside
+    derby: Ash v Birch on 2027-09-04
+    """
+  with_tool(() => {
+    write_file("league", league)
+    made = run_command("make league --save season")
+    expect made.exit_code == 0 and made.stdout.contains("{first} is shared by Ash and Cedar.")
+    expect (read_file("season") else "").contains("2027-09-11,Cedar,Deal")
+  })
+}
