@@ -148,47 +148,92 @@ fn mistake_in(text: Str) -> Mistake? {
   none
 }
 
-// Each of these holds characters that a reader takes for one another.
-const look_alikes: List<Text> = [
-  "'\u{2018}\u{2019}\u{2bc}\u{b4}`",
-  "\"\u{201c}\u{201d}",
-  "-\u{2010}\u{2011}\u{2012}\u{2013}\u{2014}\u{2212}",
-  " \u{a0}\u{2009}\u{202f}",
-  "aA",
-  "bB",
-  "\u{e9}\u{c9}",
-  "e",
-  "1",
-  "2",
+// Each row has the ways to type one letter or digit.
+const spellings: List<List<Text>> = [
+  ["a", "A"],
+  ["b", "B"],
+  ["e", "E"],
+  ["é", "É", "e\u{301}", "E\u{200d}\u{301}"],
+  ["ė", "Ė", "e\u{307}"],
+  ["i", "I", "ı", "İ", "i\u{307}", "I\u{307}"],
+  ["í", "Í", "ı\u{301}", "İ\u{301}"],
+  ["ị", "Ị", "İ\u{323}"],
+  ["ß", "ss", "SS", "ẞ"],
+  ["σ", "ς", "Σ"],
+  ["й", "Й"],
+  ["и", "И"],
+  ["क"],
+  ["का"],
+  ["कु"],
+  ["東"],
+  ["1", "1\u{fe0f}\u{20e3}"],
+  ["2"],
+  ["٣"],
+  ["ⅳ", "Ⅳ"],
+  ["½"],
 ]
 
-const invisibles: List<Text> = ["", "", "\u{200b}", "\u{200d}", "\u{ad}", "\u{2060}", "\u{feff}"]
+// Apostrophes that Unicode calls letters, spaces, and characters that can't be seen.
+const odd_marks =
+  "\u{2bb}\u{2bc} \u{a0}\u{2009}\u{202f}\u{200b}\u{200d}\u{ad}\u{2060}\u{feff}\u{3164}"
 
-// One way to type a name, which is given as positions in look_alikes.
-fn typed(name: [Int], edit rng: random.Rng) -> Text {
-  var text = "X"
-  for at in name {
-    choices = look_alikes[at].char_list()
-    text.push_char(choices[rng.below(choices.size)])
-    text += invisibles[rng.below(invisibles.size)]
+// Any punctuation or symbol may be drawn, but for the # that would begin a comment.
+fn marks(edit rng: random.Rng) -> Text {
+  var text = ""
+  while rng.chance(0.6) {
+    drawn = Char.of(u32(rng.below(if rng.chance(0.5) { 0x100 } else { 0x3100 })))
+    if drawn is some(c) and c != '#' and unicode.is_punctuation_or_symbol(c) {
+      text.push_char(c)
+    } else {
+      text.push_char(odd_marks.char_list()[rng.below(odd_marks.char_count())])
+    }
   }
 
-  text + "X"
+  text
 }
 
-test "two teams share a ground just when its names read the same" (letters: List<u8>, seed: u16) {
+// One way to type a name, which is given as rows of `spellings`.
+fn typed(name: [Int], edit rng: random.Rng) -> Text {
+  var text = marks(edit rng)
+  for row in name {
+    text += spellings[row][rng.below(spellings[row].size)]
+    text += marks(edit rng)
+  }
+
+  text
+}
+
+test "two spellings are one name just when they have the same letters and digits" (
+  letters: List<u8>,
+  seed: u16,
+) {
   var rng = random.new(seed)
-  name: List<Int> = letters.map(letter => Int(letter) % look_alikes.size)
-  (one, other) = (rng.below(look_alikes.size), rng.below(look_alikes.size))
-  league = parse("""
-    dates: 2027-09-04
-    division: One
-    team: Ash at {typed(name + [one], edit rng)}
-    team: Birch at {typed(name + [one], edit rng)}
-    team: Cedar at {typed(name + [other], edit rng)}
-    """)
-  expect league.teams[1].ground == league.teams[0].ground
-  expect (league.teams[2].ground == league.teams[0].ground) == (one == other)
+  start: List<Int> = letters.map(letter => Int(letter) % spellings.size)
+  for one in 0..spellings.size {
+    other = rng.below(spellings.size)
+    (first, second) = (typed(start + [one], edit rng), typed(start + [one], edit rng))
+    third = typed(start + [other], edit rng)
+    text = """
+      dates: 2027-09-04
+      division: {first}
+      team: {first} at {first}
+      team: Y at {second}
+      team: Z at {third}
+      """
+    league = parse(text)
+    expect league.grounds[0] == unicode.trim(first)
+    expect league.teams[1].ground == 0 and (league.teams[2].ground == 0) == (one == other)
+    expect league.find_team(second) == 0 and (league.find_team(third) == 0) == (one == other)
+    expect mistake_in("{text}\n{each("division: {second}", "team: {second} at Y")}")?.line == 6
+  }
+}
+
+test "a name with no letter or digit is refused at its line" (seed: u16) {
+  var rng = random.new(seed)
+  name = unicode.trim(marks(edit rng) + each("?", "\u{301}") + marks(edit rng))
+  line = each("division: {name}", "team: {name} at The Rec", "team: Ash at {name}")
+  expect mistake_in("{sample}\n{line}")
+    == Mistake { line: 14, message: "\"{name}\" has no letter or digit, so it can't be a name" }
 }
 
 // A comment may hold anything but the end of a line, even what would mean something outside it.
