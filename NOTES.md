@@ -18,6 +18,7 @@ None.
 12. With up to eight matches waiting, a plan is the best one. With more, it never leaves out a match that would fit as it stands, or by moving one other match of the plan.
 13. After a switch, every team has the same opponents on the same days and in the same rounds as before.
 14. A switch changes a match and its return together or not at all, and no other match or bye.
+15. Spellings with the same letters and digits are one ground, which is never booked twice on one day.
 
 ## Other rules
 - "At once" means on the same day, so a ground holds one match a day.
@@ -25,7 +26,8 @@ None.
 - A new season doesn't use a bye's date, even as a last resort. So a match can be listed as unresolved with a playing date among its makeup dates.
 - A derby on a blocked date, at a closed ground or with a team that's unavailable is listed as unresolved, and never moved.
 - With too few dates, the byes that have dates needn't be equal. Everyone has two, counting those in rounds that have no date.
-- Names ignore case, spacing, invisible characters, and the style of a quote or a dash. No two teams in the league may have the same name.
+- No two teams in the league may have the same name, and nor may two divisions.
+- In a name, any numeral counts as a digit, even `Ⅳ` or `½`. An apostrophe is never a letter, even one that Unicode calls so, such as `ʼ` or `ʻ`.
 - A division with fewer rounds than there are playing dates may skip dates. With too few dates, its last rounds get none, and their byes are shown with no date.
 - Giving a match a date counts for more than shortening a spell. A bye doesn't end a spell.
 - The opening draw is kept if it gives more matches a date than the rearranged one does, or as many with a shorter longest spell. Two in a row counts as no worse than one.

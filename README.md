@@ -71,6 +71,10 @@ lost, and 141 if it went to a pipe that was closed, as by `| head`.
 DATES is one or more of these, with commas between: a day (`2027-09-04`), every day of a period
 (`2027-12-20 to 2028-01-02`), or every seventh day (`2027-09-04 to 2028-04-29 weekly`).
 
+Wherever names are compared, only their letters and digits count, in any case. So `St. Mary's` and
+`ST MARYS` are one ground, which is printed as it was first spelled, and so are `Pitch 1-2` and `Pitch 12`.
+Accents count, but an i is the same with or without its dot. A name with no letter or digit is refused.
+
 On any line, a `#` begins a comment that runs to the end of the line, unless a digit (0 to 9) comes
 directly after it. So `Pitch #2 # muddy` is the ground `Pitch #2`. A line that begins with `#` is a
 comment whatever follows. The season file and the command line have no comments.
@@ -148,7 +152,7 @@ that a bye, or any match but a derby, gets a date.
 - Reading the league file and its comments, and reading and saving the season file (with crashes, and
   two commands at once).
 - Matching names to teams and grounds, and so which teams share a ground, and which match a command is
-  about. Two spellings that differ by a letter, a mark or a missing space, such as `Hill Top` and `Hilltop`,
+  about. Two spellings that differ by a letter, a digit or an accent, such as `St Mary's` and `Saint Mary's`,
   are two grounds. So check the shared ones at the top of the report.
 - That today is the computer's local date, if `--today` is left out, and the date that a plan begins on.
 - Which reason is given for refusing a switch, and which day is named if both have passed.

@@ -27,32 +27,43 @@ pub data League {
   derbies: Map<Fixture, Date> = Map(),
 }
 
-// Two spellings are one name if they differ only in case, spacing, the style of a quote or a dash,
-// or characters that can't be seen.
+// Two spellings are one name if they have the same letters and digits, in any case. Accents count,
+// but the dot of an i doesn't.
 pub fn is_same_name(a: Str, b: Str) -> Bool { name_key(a) == name_key(b) }
 
+pub fn has_letter_or_digit(name: Str) -> Bool { not name_key(name).is_empty() }
+
+const dot_above: Char = '\u{307}'
+
 fn name_key(name: Str) -> Text {
-  var plain = ""
-  for c in name.chars {
-    if not unicode.is_default_ignorable(c) { plain.push_char(plain_form(c)) }
+  var key = ""
+  var letter: Char? = none  // What an accent would be on.
+  for c in unicode.nfd(unicode.name_key(name)).chars {
+    if unicode.is_default_ignorable(c) { continue }
+    if unicode.category(c) is :nonspacing_mark | :spacing_mark {
+      if letter is some(base) and (base, c) != ('i', dot_above) { key.push_char(c) }
+    } else {
+      letter = letter_or_digit(c)
+      if letter is some(base) { key.push_char(base) }
+    }
   }
 
-  unicode.name_key(plain.words().list().join(" "))
+  key
 }
 
-// Word processors and phones put these in place of what was typed.
-fn plain_form(c: Char) -> Char {
+fn letter_or_digit(c: Char) -> Char? {
+  is_number = unicode.category(c) is :decimal_number | :letter_number | :other_number
   match c {
-    '\u{2018}' | '\u{2019}' | '\u{2bc}' | '\u{b4}' | '`' => '\''
-    '\u{201c}' | '\u{201d}' => '"'
-    '\u{2010}'..='\u{2015}' | '\u{2212}' => '-'
-    else => if c.is_space() { ' ' } else { c }
+    'ı' => 'i'
+    '\u{2b9}'..='\u{2bd}' => none  // Unicode calls these letters, but they're typed as quotes.
+    else => if is_number or unicode.is_letter(c) { c } else { none }
   }
 }
 
 pub fn League.find_team(self, name: Str) -> TeamId? {
-  @teams.find_where(team => team.name == name)
-    else @teams.find_where(team => is_same_name(team.name, name))
+  if @teams.find_where(team => team.name == name) is some(id) { return id }
+  key = name_key(name)
+  @teams.find_where(team => name_key(team.name) == key)
 }
 
 pub fn League.find_ground(self, name: Str) -> GroundId? {

@@ -1,7 +1,7 @@
 // Reads the league file, whose format is in README.md.
 import time { Date }
 import unicode
-import ./league { Fixture, League, RestDays, Team, TeamId, is_same_name }
+import ./league { Fixture, League, RestDays, Team, TeamId, has_letter_or_digit, is_same_name }
 
 // What's wrong with a file, and on which line if it's any one line's fault.
 pub data Mistake { line: Int?, message: Text }
@@ -85,6 +85,7 @@ fn add_line(edit league: League, edit seen: Set<Keyword>, line: Str) {
 
 fn add_division(edit league: League, name: Str) {
   if name.is_empty() { fail expected("division: NAME") }
+  check_name(name)
   if league.divisions.any(other => is_same_name(other, name)) {
     fail BadLine { message: "there's already a division called {name}" }
   }
@@ -98,6 +99,8 @@ fn add_team(edit league: League, value: Str) {
     fail BadLine { message: "\"at\" is here twice, so write the one that's in a name as \"At\"" }
   }
 
+  check_name(name)
+  check_name(ground_name)
   division = Size.of(league.divisions.size - 1)
     else fail BadLine { message: "a team needs a \"division:\" line above it" }
   if league.find_team(name) is not none {
@@ -107,6 +110,12 @@ fn add_team(edit league: League, value: Str) {
   ground = league.find_ground(ground_name) else league.grounds.size
   if ground == league.grounds.size { league.grounds.push(ground_name) }
   league.teams.push(Team { name, division, ground })
+}
+
+fn check_name(name: Str) {
+  if not has_letter_or_digit(name) {
+    fail BadLine { message: "\"{name}\" has no letter or digit, so it can't be a name" }
+  }
 }
 
 fn add_closure(edit league: League, value: Str) {

@@ -224,7 +224,8 @@ test "two spellings are one name just when they have the same letters and digits
     expect league.grounds[0] == unicode.trim(first)
     expect league.teams[1].ground == 0 and (league.teams[2].ground == 0) == (one == other)
     expect league.find_team(second) == 0 and (league.find_team(third) == 0) == (one == other)
-    expect mistake_in("{text}\n{each("division: {second}", "team: {second} at Y")}")?.line == 6
+    expect mistake_in("{text}\ndivision: {second}")?.line == 6
+    expect mistake_in("{text}\nteam: {second} at Y")?.line == 6
   }
 }
 
