@@ -1046,3 +1046,64 @@ test "make keeps apart two teams that spell their ground differently" with scena
     expect (read_file("season") else "").contains("2027-09-11,Cedar,Deal")
   })
 }
+
+test "a plan doesn't use a day that was washed out, though it's still a makeup date"
+    with scenarios {
+  plan = """
+    Ash v Birch (One): Sat 2027-10-16
+    Cedar v Birch (One): no date is free
+    Planned 1 of 2. Nothing is saved without --save.
+
+    """
+  files = "league season --today 2027-09-18"
+  with_trio_season(() => {
+    _ = run_command("washout {files} 2027-09-18")
+    _ = run_command("washout {files} 2027-09-25")
+    expect run_command("catchup {files}") == CommandResult { exit_code: 1, stdout: plan }
+    expect run_command("postpone {files} Ash Birch").stdout.contains("Sat 2027-09-25")
+    expect run_command("rebook {files} Ash Birch 2027-09-25").exit_code == 0
+  })
+}
+
+test "if a match is still down for a lost day, a plan only avoids the ground that lost it"
+    with scenarios {
+  league = """
+    dates: 2027-09-04 to 2027-09-25 weekly
+    spare: 2027-10-02, 2027-10-09
+    division: One
+    team: Ash at Mill Lane
+    team: Birch at The Rec
+    division: Two
+    team: Cedar at Mill Lane
+    team: Deal at Seaside
+    division: Three
+    team: Elm at The Green
+    team: Fen at Fen Road
+    division: Four
+    team: Gorse at The Common
+    team: Holt at School Field
+    """
+  season = """
+    round,date,home,away,status
+    1,2027-09-04,Birch,Ash,
+    1,2027-09-04,Deal,Cedar,
+    1,2027-09-04,Fen,Elm,
+    1,2027-09-04,Holt,Gorse,
+    2,2027-09-11,Ash,Birch,postponed
+    2,2027-09-11,Elm,Fen,postponed
+    2,2027-09-25,Cedar,Deal,postponed
+    2,2027-09-25,Gorse,Holt,
+    """
+  plan = """
+    Ash v Birch (One): Sat 2027-10-02
+    Elm v Fen (Three): Sat 2027-09-25
+    Cedar v Deal (Two): Sat 2027-10-09
+    Planned 3 of 3. Nothing is saved without --save.
+
+    """
+  with_tool(() => {
+    write_file("league", league)
+    write_file("season", season)
+    expect run_command("catchup league season --today 2027-09-18") == CommandResult { stdout: plan }
+  })
+}
