@@ -11,6 +11,9 @@ pub fn catch_up(edit season: Season, from: Date) -> List<Fixture> {
   claim season.differs_only_among(old season, result) and season.keeps_derbies_of(old season)
 
   claim every fixture in result { is_left_or_made_up(old season, season, fixture, from) }
+  claim every fixture in result {
+    if season.date_of(fixture) is some(date) { not is_lost_day(old season, fixture, date) }
+  }
 
   waiting = queue(season)
   fixtures = waiting.filter(fixture => not season.league.derbies.has(fixture))
@@ -50,6 +53,17 @@ spec fn is_left_or_made_up(before: Season, after: Season, fixture: Fixture, from
     some(date) => makeup.is_makeup_date(before, fixture, date, from)
       and after.is_free(fixture, date)
       and after.leaves_rest(fixture, date)
+  }
+}
+
+// A waiting match lost this date, and either it was at this match's ground or no match is still
+// down for the date.
+spec fn is_lost_day(season: Season, fixture: Fixture, date: Date) -> Bool {
+  any other, status in season.statuses {
+    status == :postponed(date)
+      and (season.league.teams.get(other.home)?.ground
+          == season.league.teams.get(fixture.home)?.ground
+        or every _, rest in season.statuses { rest != :booked(date) and rest != :clashing(date) })
   }
 }
 

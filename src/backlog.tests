@@ -29,6 +29,7 @@ test "a saved plan is what rebooking its matches would save, and has no room for
   league.spare_dates.extend(week(15).through(week(16)))
   var file = season_file.encode(edited_season(league, seed))
   var season = season_file.decode(league, file)
+  before = copy season
   waiting = catch_up(edit season, week(from))
 
   for fixture in waiting.reversed() {
@@ -37,14 +38,29 @@ test "a saved plan is what rebooking its matches would save, and has no room for
     if league.derbies.has(fixture) {
       expect season.date_of(fixture) is none
     } else if season.date_of(fixture) is some(date) {
-      expect offered.has(date)
+      expect offered.has(date) and not was_rained_off(before, fixture, date)
       makeup.rebook(edit saved, fixture, date, week(from))
       file = season_file.encode(saved)
     } else {
-      expect makeup.dates_for(season, fixture, week(from)).is_empty()
+      expect makeup.dates_for(season, fixture, week(from))
+        .all(date => was_rained_off(before, fixture, date))
     }
   }
 
   expect season_file.encode(season) == file
   expect season_file.decode(league, file).statuses == season.statuses
+}
+
+// This goes by the rows of the season file, as the secretary would.
+fn was_rained_off(season: Season, fixture: Fixture, date: Date) -> Bool {
+  league = season.league
+  rows = season_file.encode(season)
+    .lines()
+    .map(row => row.split(',').list())
+    .filter(cells => cells[1] == "{date}" and cells[4] != "bye")
+  called_off = rows.filter(cells => cells[4] == "postponed")
+  (not rows.is_empty() and called_off.size == rows.size)
+    or called_off.any(
+      cells => league.ground_of(versus(league, cells[2], cells[3])) == league.ground_of(fixture)
+    )
 }
