@@ -19,6 +19,7 @@ None.
 13. After a switch, every team has the same opponents on the same days and in the same rounds as before.
 14. A switch changes a match and its return together or not at all, and no other match or bye.
 15. Spellings with the same letters and digits are one ground, which is never booked twice on one day.
+16. A plan never uses a date that a waiting match lost: not at that match's ground, and not at any ground if no match is still down for it before the plan.
 
 ## Other rules
 - "At once" means on the same day, so a ground holds one match a day.
@@ -39,8 +40,8 @@ None.
 - Where other matches are in the way, the report names them all. A `rebook` that's refused names one.
 - With no date to offer, the line is always `No makeup date is free. Try adding "spare:" dates.`, even if the date that was lost is free.
 - `rebook` takes any free day from today on, even the one that was lost, or one that isn't a playing or a spare date.
-- Postponing frees the teams and the ground for other makeups that day. If the ground is unfit, add a `closed:` line too.
-- `washout` doesn't block the date or close the ground. So if that date is still to come, `catchup` may give it to a match that lost another, unless a `blocked:` or `closed:` line is added.
+- Postponing frees the teams and the ground that day, for `rebook` and the lists of makeup dates. If the ground is unfit, add a `closed:` line too.
+- For a plan, a date that a waiting derby lost is lost like any other. A clashing match is still down for its date, and a bye isn't a match.
 - A match only remembers the last date that it lost. If its makeup is called off too, it queues by the makeup's date.
 - Waiting derbies don't count towards the eight matches for which a plan is the best one.
 - With no `--from`, `catchup` is refused in the last week of the year 9999, where the calendar ends.

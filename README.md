@@ -48,6 +48,10 @@ matches a date, and then the earliest dates to the front of the queue. With up t
 counting derbies, you get the best plan. With more it may fall short, but it leaves out no match that
 would fit as the plan stands, or by moving one other match of the plan.
 
+A plan doesn't use a date that a waiting match lost: not at that match's ground, and not at any ground if
+no match is still down for that date before the plan. **The date is forgotten once those matches are
+rebooked,** so add a `blocked:` or `closed:` line if later plans should avoid it too.
+
 The exit code is 0 if all is well, 1 if `make` or `show` lists something as unresolved or a plan leaves
 a match waiting, 2 if the command was refused or a file couldn't be read or saved, 3 if output was
 lost, and 141 if it went to a pipe that was closed, as by `| head`.

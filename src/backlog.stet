@@ -3,6 +3,7 @@ import time { Date }
 import ./allot { Request, allot }
 import ./league { Fixture }
 import ./makeup
+import ./off_limits { OffLimits, is_lost_day }
 import ./season { Season, is_pairing }
 
 // Books a plan for the waiting matches, and returns the queue, including those that are left out.
@@ -17,13 +18,19 @@ pub fn catch_up(edit season: Season, from: Date) -> List<Fixture> {
 
   waiting = queue(season)
   fixtures = waiting.filter(fixture => not season.league.derbies.has(fixture))
-  days = allot(fixtures.map(fixture => request_for(season, fixture, from)), season.league.rest)
+  off_limits = OffLimits(season)
+  requests = fixtures.map(fixture => request_for(season, fixture, from, off_limits))
+  days = allot(requests, season.league.rest)
 
   for at, fixture in fixtures {
     invariant season.differs_only_among(old season, fixtures)
     invariant every other in waiting { is_left_or_made_up(old season, season, other, from) }
+    invariant every other in waiting {
+      if season.date_of(other) is some(given) { not is_lost_day(old season, other, given) }
+    }
 
     date = Date.from_day_number(days[at] else continue)
+    if off_limits.has(season.league, fixture, date) { panic("a plan has a date that's off limits") }
     spec before = season
     book_makeup(edit season, fixture, date, from)
     proof had_it_at_first(old season, before, fixture, date, from)
@@ -53,17 +60,6 @@ spec fn is_left_or_made_up(before: Season, after: Season, fixture: Fixture, from
     some(date) => makeup.is_makeup_date(before, fixture, date, from)
       and after.is_free(fixture, date)
       and after.leaves_rest(fixture, date)
-  }
-}
-
-// A waiting match lost this date, and either it was at this match's ground or no match is still
-// down for the date.
-spec fn is_lost_day(season: Season, fixture: Fixture, date: Date) -> Bool {
-  any other, status in season.statuses {
-    status == :postponed(date)
-      and (season.league.teams.get(other.home)?.ground
-          == season.league.teams.get(fixture.home)?.ground
-        or every _, rest in season.statuses { rest != :booked(date) and rest != :clashing(date) })
   }
 }
 
@@ -114,7 +110,9 @@ fn queue(season: Season) -> List<Fixture> {
     })
 }
 
-fn request_for(season: Season, fixture: Fixture, from: Date) -> Request {
-  days = makeup.dates_for(season, fixture, from).map(date => date.day_number())
+fn request_for(season: Season, fixture: Fixture, from: Date, off_limits: OffLimits) -> Request {
+  days = makeup.dates_for(season, fixture, from)
+    .filter(date => not off_limits.has(season.league, fixture, date))
+    .map(date => date.day_number())
   Request { fixture, ground: season.league.ground_of(fixture), days }
 }
