@@ -1107,3 +1107,49 @@ test "if a match is still down for a lost day, a plan only avoids the ground tha
     expect run_command("catchup league season --today 2027-09-18") == CommandResult { stdout: plan }
   })
 }
+
+const derby_league = """
+  dates: 2027-09-04 to 2027-10-09 weekly
+  spare: 2027-10-16, 2027-10-17, 2027-10-23
+  rest: 1
+  division: One
+  team: Ash at Mill Lane
+  team: Birch at The Rec
+  team: Cedar at Hill Top
+  derby: Ash v Birch on 2027-10-16
+  """
+
+fn with_waiting_derby(scene: fn()) {
+  season = trio_season
+    .replace("Cedar,Ash,", "Cedar,Ash,postponed")
+    .replace("Ash,Birch,", "Ash,Birch,postponed")
+  scenarios.run(
+    main,
+    autostart: false,
+    files: [("league", derby_league), ("season", season)],
+    scene,
+  )
+}
+
+test "a plan works round a waiting derby's day, so that it can be rebooked there" with scenarios {
+  plan = """
+    Cedar v Ash (One): Sat 2027-10-23
+    Ash v Birch (One): a derby, so rebook it yourself
+    Rebooked 1 of 2.
+
+    """
+  files = "league season --today 2027-09-26"
+  with_waiting_derby(() => {
+    expect run_command("catchup {files} --save") == CommandResult { exit_code: 1, stdout: plan }
+    expect run_command("rebook {files} Ash Birch 2027-10-16")
+      == CommandResult { stdout: "Ash v Birch is now on Sat 2027-10-16.\n" }
+  })
+}
+
+test "a derby holds a day before the plan begins, but not one that has passed" with scenarios {
+  (today, date) = each(("2027-10-16", "Sat 2027-10-23"), ("2027-10-17", "Sun 2027-10-17"))
+  command = "catchup league season --today {today} --from 2027-10-17 {each("", "--save")}"
+  with_waiting_derby(() => {
+    expect run_command(command).stdout.starts_with("Cedar v Ash (One): {date}\n")
+  })
+}
