@@ -3,17 +3,25 @@ import time { Date }
 import ./allot { Request, allot }
 import ./league { Fixture }
 import ./makeup
-import ./off_limits { OffLimits, is_lost_day }
+import ./off_limits { OffLimits, holds_day, is_lost_day }
 import ./season { Season, is_pairing }
 
 // Books a plan for the waiting matches, and returns the queue, including those that are left out.
-pub fn catch_up(edit season: Season, from: Date) -> List<Fixture> {
+pub fn catch_up(edit season: Season, from: Date, today: Date) -> List<Fixture> {
   claim every fixture: Fixture { result.has(fixture) == is_waiting(old season, fixture) }
   claim season.differs_only_among(old season, result) and season.keeps_derbies_of(old season)
 
   claim every fixture in result { is_left_or_made_up(old season, season, fixture, from) }
   claim every fixture in result {
     if season.date_of(fixture) is some(date) { not is_lost_day(old season, fixture, date) }
+  }
+
+  // A derby that holds its day can still be rebooked there, and the plan takes none of its rest.
+  claim every derby, day in (old season).league.derbies {
+    if holds_day(old season, derby, day, today) {
+      season.is_free(derby, day)
+        and season.leaves_rest(derby, day) == (old season).leaves_rest(derby, day)
+    }
   }
 
   waiting = queue(season)

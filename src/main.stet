@@ -233,10 +233,10 @@ fn catchup(league: League, file: cli.File, options: Catchup, today: Date) -> Out
   if from < today { fail Refusal { message: "{from} has passed" } }
 
   (season, queue) = if options.save {
-    change_season(league, file, (edit saved) => backlog.catch_up(edit saved, from))
+    change_season(league, file, (edit saved) => backlog.catch_up(edit saved, from, today))
   } else {
     var unsaved = decode_season(league, file, io.read(file.path()))
-    listed = backlog.catch_up(edit unsaved, from)
+    listed = backlog.catch_up(edit unsaved, from, today)
     (unsaved, listed)
   }
 

@@ -16,6 +16,15 @@ pub spec fn is_lost_day(season: Season, fixture: Fixture, date: Date) -> Bool {
   }
 }
 
+// Of a derby and the day in its line: it's waiting, it didn't lose that day, and `rebook` would
+// accept it there.
+pub spec fn holds_day(season: Season, derby: Fixture, day: Date, today: Date) -> Bool {
+  season.statuses.get(derby) is none | some(:postponed(_))
+    and season.statuses.get(derby) != :postponed(day)
+    and day >= today
+    and season.is_free(derby, day)
+}
+
 pub fn OffLimits.new(season: Season) -> OffLimits {
   claim every fixture: Fixture {
     every date: Date {
