@@ -20,6 +20,8 @@ None.
 14. A switch changes a match and its return together or not at all, and no other match or bye.
 15. Spellings with the same letters and digits are one ground, which is never booked twice on one day.
 16. A plan never uses a date that a waiting match lost: not at that match's ground, and not at any ground if no match is still down for it before the plan.
+17. A plan never gets in the way of a derby's held day.
+18. Rules 16 and 17 only narrow the dates that a plan may use, and rule 12 is about the dates that are left.
 
 ## Other rules
 - "At once" means on the same day, so a ground holds one match a day.
@@ -45,7 +47,7 @@ None.
 - A match only remembers the last date that it lost. If its makeup is called off too, it queues by the makeup's date.
 - Waiting derbies don't count towards the eight matches for which a plan is the best one.
 - With no `--from`, `catchup` is refused in the last week of the year 9999, where the calendar ends.
-- A waiting derby has no hold on the day in its `derby:` line, so a plan may give that day to another match.
+- Each waiting derby's hold on its day is judged alone, before the plan. So two that clash with each other both hold their days, and one holds a day that another match lost, or that's before `--from`.
 - A switch is refused if `rebook` would find either match's new date taken or ruled out, in the same words. So a clash that the other ground doesn't cure, such as a blocked date or an unavailable team, stops it too. It never postpones the return to make way, since calling a match off is the secretary's decision.
 - Of several reasons to refuse a switch, the first of these is given: no date to keep, a day that has passed, what's in the way on the named match's day, and what's in the way on the return's.
 - A switch frees the ground that a match leaves. A match that only clashed with it there keeps its row, and is no longer listed as clashing.

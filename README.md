@@ -52,6 +52,10 @@ A plan doesn't use a date that a waiting match lost: not at that match's ground,
 no match is still down for that date before the plan. **The date is forgotten once those matches are
 rebooked,** so add a `blocked:` or `closed:` line if later plans should avoid it too.
 
+A waiting derby holds the day in its `derby:` line, if `rebook` would accept it there and it isn't the date
+that it lost. The plan works round it as if it were booked, `rest:` included. Lost and held days only narrow
+a plan's choice: they're still listed as makeup dates, and `rebook` still accepts them.
+
 The exit code is 0 if all is well, 1 if `make` or `show` lists something as unresolved or a plan leaves
 a match waiting, 2 if the command was refused or a file couldn't be read or saved, 3 if output was
 lost, and 141 if it went to a pipe that was closed, as by `| head`.
@@ -131,8 +135,10 @@ can still have two matches at one ground on one day.
   ends with code 2, 3 or 141, it exits with 1 if a match in its queue is left waiting, and with 0 if not.
 
 **Checked on every run** of `catchup`, which would crash rather than print or save a bad plan: each
-date in the plan is one of that match's makeup dates, and `rebook` accepts it after those before it. If a
-plan passes, it's proved that none of its matches clashes with any other, and that their teams have their rest.
+date in the plan is one of that match's makeup dates, isn't ruled out as a lost or a held day, and is
+accepted by `rebook` after those before it. If a plan passes, it's proved that none of its matches clashes with
+any other, and that their teams have their rest. So is that it uses no lost day, and that a derby which held
+its day can still be rebooked there, and isn't left short of rest by the plan.
 
 **Proved,** of a new season:
 - Every match is in a round, and no team has two matches in one round.
@@ -161,6 +167,7 @@ that a bye, or any match but a derby, gets a date.
 - That today is the computer's local date, if `--today` is left out, and the date that a plan begins on.
 - Which reason is given for refusing a switch, and which day is named if both have passed.
 - The order of a washout's list and of a plan's queue.
+- That the search for a plan is offered every makeup date but the lost and the held days.
 - That a plan for up to eight is the best one, which is compared with trying every plan, and that a longer
   one leaves out no match that would fit by moving at most one other.
 - The printed words, dates, grounds and spells, which are compared with generated seasons, both new and

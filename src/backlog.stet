@@ -3,7 +3,7 @@ import time { Date }
 import ./allot { Request, allot }
 import ./league { Fixture }
 import ./makeup
-import ./off_limits { OffLimits, holds_day, is_lost_day }
+import ./off_limits { OffLimits, crowds_a_derby, holds_day, is_lost_day }
 import ./season { Season, is_pairing }
 
 // Books a plan for the waiting matches, and returns the queue, including those that are left out.
@@ -16,17 +16,18 @@ pub fn catch_up(edit season: Season, from: Date, today: Date) -> List<Fixture> {
     if season.date_of(fixture) is some(date) { not is_lost_day(old season, fixture, date) }
   }
 
-  // A derby that holds its day can still be rebooked there, and the plan takes none of its rest.
-  claim every derby, day in (old season).league.derbies {
-    if holds_day(old season, derby, day, today) {
-      season.is_free(derby, day)
-        and season.leaves_rest(derby, day) == (old season).leaves_rest(derby, day)
+  claim every fixture in result {
+    if season.date_of(fixture) is some(date) {
+      not crowds_a_derby(old season, fixture, date, today)
     }
   }
 
+  // A derby that holds its day can still be rebooked there, and the plan takes none of its rest.
+  claim keeps_held_days(old season, season, today)
+
   waiting = queue(season)
   fixtures = waiting.filter(fixture => not season.league.derbies.has(fixture))
-  off_limits = OffLimits(season)
+  off_limits = OffLimits(season, today)
   requests = fixtures.map(fixture => request_for(season, fixture, from, off_limits))
   days = allot(requests, season.league.rest)
 
@@ -37,6 +38,14 @@ pub fn catch_up(edit season: Season, from: Date, today: Date) -> List<Fixture> {
       if season.date_of(other) is some(given) { not is_lost_day(old season, other, given) }
     }
 
+    invariant every other in waiting {
+      if season.date_of(other) is some(given) {
+        not crowds_a_derby(old season, other, given, today)
+      }
+    }
+
+    invariant keeps_held_days(old season, season, today)
+
     date = Date.from_day_number(days[at] else continue)
     if off_limits.has(season.league, fixture, date) { panic("a plan has a date that's off limits") }
     spec before = season
@@ -45,6 +54,8 @@ pub fn catch_up(edit season: Season, from: Date, today: Date) -> List<Fixture> {
     prove every other in waiting { is_left_or_made_up(old season, season, other, from) } by {
       spoils_no_other(before, season, fixture, date, other)
     }
+
+    proof spares_derbies(old season, before, season, fixture, date, today)
   }
 
   waiting
@@ -69,6 +80,28 @@ spec fn is_left_or_made_up(before: Season, after: Season, fixture: Fixture, from
       and after.is_free(fixture, date)
       and after.leaves_rest(fixture, date)
   }
+}
+
+spec fn keeps_held_days(before: Season, after: Season, today: Date) -> Bool {
+  every derby, day in before.league.derbies {
+    if holds_day(before, derby, day, today) {
+      after.is_free(derby, day) and after.leaves_rest(derby, day) == before.leaves_rest(derby, day)
+    }
+  }
+}
+
+proof fn spares_derbies(
+  start: Season,
+  before: Season,
+  after: Season,
+  fixture: Fixture,
+  date: Date,
+  today: Date,
+) {
+  require identical(before.league, start.league) and keeps_held_days(start, before, today)
+  require after.differs_only_in(before, fixture) and after.date_of(fixture) == date
+  require is_waiting(before, fixture) and not crowds_a_derby(start, fixture, date, today)
+  claim keeps_held_days(start, after, today)
 }
 
 // Booking matches only takes makeup dates away from the rest.

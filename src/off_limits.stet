@@ -1,9 +1,13 @@
 // The makeup dates that a plan has to leave alone, though the secretary may book them herself.
 import time { Date }
 import ./league { Fixture, GroundId, League }
-import ./season { Season }
+import ./season { Season, are_apart, clear_days, have_four_teams }
 
-pub type OffLimits { lost_everywhere: Set<Date>, lost_at: Set<(GroundId, Date)> }
+pub type OffLimits {
+  lost_everywhere: Set<Date>,
+  lost_at: Set<(GroundId, Date)>,
+  held_days: Map<Fixture, Date>,
+}
 
 // A waiting match lost this date, and either it was at this match's ground or no match is still
 // down for the date.
@@ -25,13 +29,26 @@ pub spec fn holds_day(season: Season, derby: Fixture, day: Date, today: Date) ->
     and season.is_free(derby, day)
 }
 
-pub fn OffLimits.new(season: Season) -> OffLimits {
-  claim every fixture: Fixture {
-    every date: Date {
-      if season.league.has_fixture(fixture) {
-        result.has(season.league, fixture, date) == is_lost_day(season, fixture, date)
-      }
-    }
+// On this date, the match would take a team, the ground or the rest of a derby that holds its day.
+pub spec fn crowds_a_derby(season: Season, fixture: Fixture, date: Date, today: Date) -> Bool {
+  any derby, day in season.league.derbies {
+    holds_day(season, derby, day, today) and crowds(season.league, fixture, date, derby, day)
+  }
+}
+
+spec fn crowds(league: League, fixture: Fixture, date: Date, derby: Fixture, day: Date) -> Bool {
+  (date == day and not are_apart(league, fixture, derby))
+    or (not have_four_teams(fixture, derby)
+      and clear_days(day.day_number(), date.day_number()) < league.rest)
+}
+
+pub fn OffLimits.new(season: Season, today: Date) -> OffLimits {
+  claim every fixture: Fixture, date: Date {
+    result.is_lost(season.league, fixture, date) == is_lost_day(season, fixture, date)
+  }
+
+  claim every fixture: Fixture, date: Date {
+    result.is_held(season.league, fixture, date) == crowds_a_derby(season, fixture, date, today)
   }
 
   var lost = Set<Date>(), lost_at = Set<(GroundId, Date)>(), in_use = Set<Date>()
@@ -63,9 +80,54 @@ pub fn OffLimits.new(season: Season) -> OffLimits {
     }
   }
 
-  OffLimits { lost_everywhere: lost.difference(in_use), lost_at }
+  OffLimits {
+    lost_everywhere: lost.difference(in_use),
+    lost_at,
+    held_days: held_days(season, today),
+  }
+}
+
+// Each derby is judged alone, so two that clash with each other both hold their days.
+fn held_days(season: Season, today: Date) -> Map<Fixture, Date> {
+  claim every derby, day in result {
+    season.league.derbies.get(derby) == day and holds_day(season, derby, day, today)
+  }
+
+  claim every derby, day in season.league.derbies {
+    if holds_day(season, derby, day, today) { result.get(derby) == day }
+  }
+
+  var held = Map<Fixture, Date>()
+  for derby, day in season.league.derbies {
+    status = season.statuses.get(derby)
+    if status?.held_date() is not none or status == :postponed(day) { continue }
+    if day >= today and season.obstacle(derby, day) is none { held[derby] = day }
+  }
+
+  held
 }
 
 pub fn OffLimits.has(self, league: League, fixture: Fixture, date: Date) -> Bool {
-  @lost_everywhere.has(date) or @lost_at.has((league.ground_of(fixture), date))
+  claim result == (@is_lost(league, fixture, date) or @is_held(league, fixture, date))
+
+  ground = league.ground_of(fixture)
+  if @lost_everywhere.has(date) or @lost_at.has((ground, date)) { return true }
+  for derby, day in @held_days {
+    if derby.shares_team_with(fixture) {
+      if (day.day_number() - date.day_number()).abs() <= league.rest { return true }
+    } else if day == date and league.ground_of(derby) == ground {
+      return true
+    }
+  }
+
+  false
+}
+
+spec fn OffLimits.is_lost(self, league: League, fixture: Fixture, date: Date) -> Bool {
+  @lost_everywhere.has(date)
+    or (league.teams.get(fixture.home) is some(host) and @lost_at.has((host.ground, date)))
+}
+
+spec fn OffLimits.is_held(self, league: League, fixture: Fixture, date: Date) -> Bool {
+  any derby, day in @held_days { crowds(league, fixture, date, derby, day) }
 }
