@@ -1153,3 +1153,40 @@ test "a derby holds a day before the plan begins, but not one that has passed" w
     expect run_command(command).stdout.starts_with("Cedar v Ash (One): {date}\n")
   })
 }
+
+test "every command refuses a league with a day that's far outside the season" with scenarios {
+  (line, date) = each(
+    ("derby: Ash v Birch on 2026-09-18", "2026-09-18"),
+    ("closed: Mill Lane on 2027-09-25, 2027-12-16", "2027-12-16"),
+  )
+  command = each(
+    "make league",
+    "show {both}",
+    "postpone {both} Ash Birch",
+    "rebook {both} Ash Birch 2027-10-16",
+    "switch {both} Ash Birch",
+    "washout {both} 2027-09-18",
+    "catchup {both} --save",
+  )
+  reason = "is more than 60 days outside the season, which is 2027-09-04 to 2027-10-16"
+  with_trio_season(() => {
+    write_file("league", trio_league + line)
+    expect run_command(command) == refused("league, line 7: {date} {reason}")
+    expect read_file("season") == trio_season
+  })
+}
+
+test "a day or a period that comes within 60 days of the season is accepted" with scenarios {
+  lines = "closed: Mill Lane on 2026-09-18 to 2027-07-06\nunavailable: Birch on 2027-12-15"
+  offer = """
+    Ash v Birch (One) was postponed from Sat 2027-09-18.
+      Makeup dates:
+        Sat 2027-10-16
+
+    """
+  with_trio_season(() => {
+    write_file("league", trio_league + lines)
+    expect run_command("postpone league season Ash Birch --today 2027-09-18")
+      == CommandResult { stdout: offer }
+  })
+}
