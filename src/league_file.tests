@@ -1,5 +1,5 @@
 import random
-import ./helpers { Sketch, day }
+import ./helpers { Sketch, day, week }
 
 const sample = """
   # A comment
@@ -127,6 +127,64 @@ test "a mistake is reported with its line" {
     ),
   )
   expect mistake_in("{sample}\n{line}") == Mistake { line: 14, message }
+}
+
+// The season is days 0 to 40. Most of these are within a week of where its margins end.
+fn drawn_day(edit rng: random.Rng) -> Int {
+  if rng.chance(0.2) { return rng.below(840) - 400 }
+  (if rng.chance(0.5) { -60 } else { 100 }) + rng.below(15) - 7
+}
+
+fn date_of(number: Int) -> Date { week(0).plus_days(number) else panic("a test has a bad day") }
+
+test "a line is refused just when one of its days or periods is wholly outside the margins" (
+  seed: u16,
+) {
+  var rng = random.new(seed), items = List<Text>(), is_far = false
+  start = each("blocked:", "closed: Rec on", "unavailable: Ash on", "derby: Ash v Birch on")
+  is_derby = start.starts_with("derby")
+  for _ in 0..if is_derby { 1 } else { 1 + rng.below(3) } {
+    (a, b) = (drawn_day(edit rng), drawn_day(edit rng))
+    (first, last) = (min(a, b), max(a, b))
+    var days = List.filled_by(last - first + 1, at => first + at)
+    match if is_derby { 0 } else { rng.below(3) } {
+      0 => {
+        items.push("{date_of(a)}")
+        days = [a]
+      }
+      1 => items.push("{date_of(first)} to {date_of(last)}")
+      else => {
+        items.push("{date_of(first)} to {date_of(last)} weekly")
+        days.retain(number => (number - first) % 7 == 0)
+      }
+    }
+
+    if not days.any(number => -60 <= number <= 100) { is_far = true }
+  }
+
+  // Either kind of date may open or end the season, even from below a blocked: line.
+  var ends = [0, 15, 25, 40]
+  rng.shuffle(edit ends)
+  var lines: List<Text> = [
+    "dates: {date_of(ends[0])}, {date_of(ends[1])}",
+    "spare: {date_of(ends[2])}",
+    "dates: {date_of(ends[3])}",
+    "division: One",
+    "team: Ash at Rec",
+    "team: Birch at Rec",
+  ]
+  at = if start == "blocked:" { rng.below(4) } else { lines.size }
+  lines.insert(at, "{start} {items.join(", ")}")
+  mistake = mistake_in(lines.join("\n"))
+  expect (mistake is not none) == is_far
+  if mistake is some(found) {
+    expect found.line == at + 1 and found.message.contains("outside the season")
+  }
+}
+
+test "the margins may run past the ends of the calendar" {
+  expect mistake_in("dates: 0000-01-02, 9999-12-30\nblocked: 0000-01-01, 9999-12-31\n{sample}")
+    is none
 }
 
 test "a league needs dates, a division, and two teams in each" {
