@@ -31,6 +31,7 @@ None.
 - With too few dates, the byes that have dates needn't be equal. Everyone has two, counting those in rounds that have no date.
 - No two teams in the league may have the same name, and nor may two divisions.
 - In a name, any numeral counts as a digit, even `Ⅳ` or `½`. An apostrophe is never a letter, even one that Unicode calls so, such as `ʼ` or `ʻ`.
+- For the 60-day limit, a `weekly` period ends on the last day that it includes, and a blocked date still counts as part of the season. The first line that breaks the limit is reported, and only if the file has no other mistake.
 - A division with fewer rounds than there are playing dates may skip dates. With too few dates, its last rounds get none, and their byes are shown with no date.
 - Giving a match a date counts for more than shortening a spell. A bye doesn't end a spell.
 - The opening draw is kept if it gives more matches a date than the rearranged one does, or as many with a shorter longest spell. Two in a row counts as no worse than one.

@@ -79,6 +79,10 @@ lost, and 141 if it went to a pipe that was closed, as by `| head`.
 DATES is one or more of these, with commas between: a day (`2027-09-04`), every day of a period
 (`2027-12-20 to 2028-01-02`), or every seventh day (`2027-09-04 to 2028-04-29 weekly`).
 
+The season runs from the earliest to the latest date on the `dates:` and `spare:` lines. **If a day or a
+period on any other line lies wholly more than 60 days outside that, every command refuses the league,**
+and gives the line's number. That catches most wrong years.
+
 Wherever names are compared, only their letters and digits count, in any case. So `St. Mary's` and
 `ST MARYS` are one ground, which is printed as it was first spelled, and so are `Pitch 1-2` and `Pitch 12`.
 Accents count, but an i is the same with or without its dot. A name with no letter or digit is refused.
@@ -159,8 +163,8 @@ that a bye, or any match but a derby, gets a date.
   change to any other match.
 - That `make` prints the season that it saves, and `show` prints the one in the file.
 - That a new season uses only playing dates, except for derbies.
-- Reading the league file and its comments, and reading and saving the season file (with crashes, and
-  two commands at once).
+- Reading the league file, with its comments and its 60-day limit, and reading and saving the season file
+  (with crashes, and two commands at once).
 - Matching names to teams and grounds, and so which teams share a ground, and which match a command is
   about. Two spellings that differ by a letter, a digit or an accent, such as `St Mary's` and `Saint Mary's`,
   are two grounds. So check the shared ones at the top of the report.

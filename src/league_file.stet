@@ -10,20 +10,52 @@ type BadLine { message: Text }
 
 type Keyword = dates | spare | blocked | division | team | closed | derby | unavailable | rest
 
+// The first and last days of one item in a list of dates.
+data Period { first: Date, last: Date }
+
+// A period that's wholly more than this many days outside the season probably has the wrong year.
+const margin_days = 60
+
 pub fn parse(text: Str) -> League {
   claim if succeeds { result.has_every_division() }
 
-  var league = League {}, seen = Set<Keyword>()
+  var league = League {}, seen = Set<Keyword>(), periods = List<(Int, Period)>()
   for index, raw_line in text.trim_prefix("\u{feff}").lines() {
     line = unicode.trim(without_comment(raw_line))
     if line.is_empty() { continue }
-    add_line(edit league, edit seen, line.replace("\t", " ")) catch e {
+    var named = List<Period>()
+    add_line(edit league, edit seen, edit named, line.replace("\t", " ")) catch e {
       fail Mistake { line: index + 1, message: e.message }
     }
+
+    for period in named { periods.push((index + 1, period)) }
   }
 
   if what_is_lacking(league) is some(message) { fail Mistake { line: none, message } }
+  check_near_season(league, periods)
   league
+}
+
+// This has to wait for the whole file, since a blocked: line may be above the season's dates.
+fn check_near_season(league: League, periods: [(Int, Period)]) {
+  dates = league.playing_dates.keys() + league.spare_dates.keys()
+  (some(first), some(last)) = (dates.min(), dates.max()) else panic("a league has playing dates")
+  season = Period { first, last }
+  for (line, period) in periods {
+    if period.days_from(season) > margin_days {
+      reason = "is more than {margin_days} days outside the season, which is {season.text()}"
+      fail Mistake { line, message: "{period.text()} {reason}" }
+    }
+  }
+}
+
+// The days from the end of one to the start of the other. It's 0 or less if they overlap.
+fn Period.days_from(self, other: Period) -> Int {
+  max(time.days_between(@last, other.first), time.days_between(other.last, @first))
+}
+
+fn Period.text(self) -> Text {
+  if @first == @last { "{@first}" } else { "{@first} to {@last}" }
 }
 
 // A # begins a comment, unless it's before a digit and not first on its line, as in Pitch #2.
@@ -46,7 +78,8 @@ fn what_is_lacking(league: League) -> Text? {
   none
 }
 
-fn add_line(edit league: League, edit seen: Set<Keyword>, line: Str) {
+// The line's days and periods are added to `named`.
+fn add_line(edit league: League, edit seen: Set<Keyword>, edit named: List<Period>, line: Str) {
   claim if (old league).has_every_division() { league.has_every_division() }
 
   if line.chars.any(c => c.is_unsafe_to_print()) {
@@ -71,15 +104,15 @@ fn add_line(edit league: League, edit seen: Set<Keyword>, line: Str) {
 
   value = unicode.trim(untrimmed)
   match keyword {
-    :dates => league.playing_dates.extend(parse_dates(value))
-    :spare => league.spare_dates.extend(parse_dates(value))
-    :blocked => league.blocked_dates.extend(parse_dates(value))
+    :dates => league.playing_dates.extend(parse_dates(value, edit named))
+    :spare => league.spare_dates.extend(parse_dates(value, edit named))
+    :blocked => league.blocked_dates.extend(parse_dates(value, edit named))
     :rest => league.rest = parse_rest(value)
     :division => add_division(edit league, value)
     :team => add_team(edit league, value)
-    :closed => add_closure(edit league, value)
-    :derby => add_derby(edit league, value)
-    :unavailable => add_absence(edit league, value)
+    :closed => add_closure(edit league, edit named, value)
+    :derby => add_derby(edit league, edit named, value)
+    :unavailable => add_absence(edit league, edit named, value)
   }
 }
 
@@ -118,20 +151,20 @@ fn check_name(name: Str) {
   }
 }
 
-fn add_closure(edit league: League, value: Str) {
+fn add_closure(edit league: League, edit named: List<Period>, value: Str) {
   (name, dates) = split_at_last(value, " on ") else fail expected("closed: GROUND on DATES")
   ground = league.find_ground(name)
     else fail BadLine { message: "no team above this line plays at {name}" }
-  for date in parse_dates(dates) { league.closures.add((ground, date)) }
+  for date in parse_dates(dates, edit named) { league.closures.add((ground, date)) }
 }
 
-fn add_absence(edit league: League, value: Str) {
+fn add_absence(edit league: League, edit named: List<Period>, value: Str) {
   (name, dates) = split_at_last(value, " on ") else fail expected("unavailable: TEAM on DATES")
   team = known_team(league, name)
-  for date in parse_dates(dates) { league.absences.add((team, date)) }
+  for date in parse_dates(dates, edit named) { league.absences.add((team, date)) }
 }
 
-fn add_derby(edit league: League, value: Str) {
+fn add_derby(edit league: League, edit named: List<Period>, value: Str) {
   form = "derby: HOME v AWAY on DATE"
   (teams, date) = split_at_last(value, " on ") else fail expected(form)
   (home, away) = split_at_last(teams, " v ") else fail expected(form)
@@ -144,7 +177,9 @@ fn add_derby(edit league: League, value: Str) {
     fail BadLine { message: "{league.title(fixture)} already has a derby date" }
   }
 
-  league.derbies[fixture] = parse_date(date)
+  day = parse_date(date)
+  named.push(Period { first: day, last: day })
+  league.derbies[fixture] = day
 }
 
 fn known_team(league: League, name: Str) -> TeamId {
@@ -157,21 +192,25 @@ fn parse_rest(value: Str) -> RestDays {
 }
 
 // Reads a list such as "2027-08-30, 2027-09-04 to 2027-12-18 weekly".
-fn parse_dates(list: Str) -> List<Date> {
+fn parse_dates(list: Str, edit named: List<Period>) -> List<Date> {
   var dates = List<Date>()
   for item in list.split(',') {
-    match item.words().list() {
-      [date] => dates.push(parse_date(date))
-      [first, "to", last] => dates.append(parse_range(first, last))
-      [first, "to", last, "weekly"] => {
-        days = parse_range(first, last)
-        for at in 0..days.size by 7 { dates.push(days[at]) }
-      }
-      else => fail expected("DATE, or DATE to DATE, or DATE to DATE weekly")
-    }
+    days = parse_item(item)
+    named.push(Period { first: days[0], last: days[days.size - 1] })
+    dates.append(days)
   }
 
   dates
+}
+
+// There's at least one day, and they're in order.
+fn parse_item(item: Str) -> List<Date> {
+  match item.words().list() {
+    [date] => [parse_date(date)]
+    [first, "to", last] => parse_range(first, last)
+    [first, "to", last, "weekly"] => parse_range(first, last).chunks(7).map(week => week[0])
+    else => fail expected("DATE, or DATE to DATE, or DATE to DATE weekly")
+  }
 }
 
 fn parse_range(first: Str, last: Str) -> List<Date> {
