@@ -1190,3 +1190,59 @@ test "a day or a period that comes within 60 days of the season is accepted" wit
       == CommandResult { stdout: offer }
   })
 }
+
+test "six teams with thirty dates play every three or four weeks, from first to last"
+    with scenarios {
+  var league = "dates: 2027-09-04 to 2028-03-25 weekly\ndivision: One\n"
+  for team in 0..6 { league += "team: T{team} at G{team}\n" }
+  with_tool(() => {
+    write_file("league", league)
+    made = run_command("make league --seed 2")
+    dates = made.stdout.lines().filter_map(line => Date.parse(try line.strip_prefix("Sat ")))
+    expect dates.size == 10 and "{dates[0]} to {dates[9]}" == "2027-09-04 to 2028-03-25"
+    for round in 1..10 {
+      expect time.days_between(dates[round - 1], dates[round]) is 21 | 28
+    }
+  })
+}
+
+test "a season that opens with a derby still ends on the last date" with scenarios {
+  league = """
+    dates: 2027-09-04 to 2027-10-09 weekly
+    division: One
+    team: Ash at Mill Lane
+    team: Birch at The Rec
+    derby: Ash v Birch on 2027-09-04
+    """
+  expected = """
+    2 of 2 matches have a date.
+
+    BY DATE
+
+    Sat 2027-09-04
+      One  round 1  Ash v Birch  Mill Lane
+
+    Sat 2027-10-09
+      One  round 2  Birch v Ash  The Rec
+
+    BY TEAM
+
+    Ash (One): 1 home, 1 away, longest spell 1
+      Sat 2027-09-04  round 1  home  Birch  Mill Lane
+      Sat 2027-10-09  round 2  away  Birch  The Rec
+
+    Birch (One): 1 home, 1 away, longest spell 1
+      Sat 2027-09-04  round 1  away  Ash  Mill Lane
+      Sat 2027-10-09  round 2  home  Ash  The Rec
+
+    UNRESOLVED
+
+    Nothing. Every match has a date.
+
+    """
+  with_tool(() => {
+    write_file("league", league)
+    expect run_command("make league --seed 1 --today 2027-09-01")
+      == CommandResult { stdout: expected }
+  })
+}
