@@ -213,3 +213,114 @@ test "two teams that are unavailable on one date lose just one match" {
   for team in 0..2 { league.absences.add((team, week(5))) }
   expect plan(league, seed: each(1..=3)).missing().size == 1
 }
+
+// Where a team's matches and byes fall among the unblocked playing dates, in order. A day that
+// isn't one of them counts as the next that is.
+fn places_of(season: Season, team: Size) -> List<Int> {
+  league = season.league
+  open = league.playing_dates.keys().filter(date => not league.blocked_dates.has(date))
+  matches = league.fixtures().filter(f => f.involves(team)).filter_map(f => season.date_of(f))
+  byes = season.rounds.byes.filter(bye => bye.team == team).filter_map(bye => bye.date)
+  (matches + byes).sorted().map(date => Int(open.count(other => other < date)))
+}
+
+fn gaps_between(places: [Int]) -> List<Int> {
+  List.filled_by(places.size - 1, at => places[at + 1] - places[at])
+}
+
+fn expect_evenly_spread(season: Season, team: Size, date_count: Int) {
+  places = places_of(season, team)
+  expect places.first() == 0 and places.last() == date_count - 1
+  gaps = gaps_between(places).sorted()
+  expect gaps[0] >= 1 and gaps[gaps.size - 1] - gaps[0] <= 1
+}
+
+test "with nothing in the way, rounds are evenly spread from the first date to the last" (
+  sizes: (Small, Small),
+  spare_weeks: u8,
+  blocked: List<u8>,
+  seed: Int,
+) {
+  set_time_limit(120s)
+  (first, second) = (2 + sizes.0 % 7, 2 + sizes.1 % 3)
+  date_count = 2 * (max(first, second).round_up(2) - 1) + spare_weeks % 40
+  blocked_weeks = Set.of(blocked.map(number => Int(number) % date_count))
+  var league = numbered_league([first, second], date_count + blocked_weeks.size)
+  for number in blocked_weeks { league.blocked_dates.add(week(number)) }
+  if seed % 2 == 0 { league.spare_dates.extend([week(-1), week(99)]) }
+
+  season = plan(league, seed)
+  expect season.missing().is_empty()
+  for team in 0..league.teams.size { expect_evenly_spread(season, team, date_count) }
+}
+
+type Hindrance = closure | absence | derby | midweek_derby | shared_ground
+
+// A derby can be half a gap from its round's date, and a match that moves goes to the next date.
+test "with one thing in the way, nobody waits more than half as long again, and a date" (
+  hindrance: Hindrance,
+  size: Small,
+  spare_weeks: Small,
+  when: u8,
+  seed: u16,
+) {
+  set_time_limit(120s)
+  team_count = 4 + size % 3
+  rounds = 2 * (team_count.round_up(2) - 1)
+  weeks = 2 * rounds + 2 * spare_weeks
+  sharing: List<(Int, Int)> = if hindrance is :shared_ground { [(1, 0)] } else { [] }
+  var league = numbered_league([team_count], weeks, sharing)
+  (date, derby) = (week(when % weeks), versus(league, "T0", "T1"))
+  match hindrance {
+    :closure => league.closures.add((0, date))
+    :absence => league.absences.add((0, date))
+    :derby => league.derbies[derby] = date
+    :midweek_derby => league.derbies[derby] = date.plus_days(-3) else panic("a test has a bad day")
+    :shared_ground => {}
+  }
+
+  season = plan(league, seed)
+  expect_complete_with_short_spells(season)
+  even_gap = (weeks - 1).ceil_div(rounds - 1)
+  leeway = even_gap / 2 + 1
+  for team in 0..team_count {
+    places = places_of(season, team)
+    expect places[0] <= leeway and places[rounds - 1] >= weeks - 1 - leeway
+    expect gaps_between(places).all(gap => gap <= even_gap + leeway)
+  }
+}
+
+test "a derby between two rounds is in the nearer" {
+  var league = numbered_league([5], weeks: 44)
+  derby = versus(league, "T0", "T1")
+  league.derbies[derby] = week(13)  // The rounds are in weeks 0, 4, 9, 14 and so on.
+  expect plan(league, seed: each(1, 2, 3, 386)).rounds.by_fixture[derby] == 3
+}
+
+test "a match that a team is unavailable for is played beside its round" {
+  var league = numbered_league([4], weeks: 42)
+  league.absences.add((0, week(8)))
+  season = plan(league, seed: each(0..4))
+  expect places_of(season, 0) == [0, 7, 16, 24, 32, 41]
+  expect_complete_with_short_spells(season)
+}
+
+test "two teams play their other match at the far end of the season from their derby" {
+  (derby_day, other_week) = each(("2027-09-15", 9), ("2027-09-18", 9), ("2027-10-27", 0))
+  var league = numbered_league([2], weeks: 10)
+  league.derbies[versus(league, "T0", "T1")] = day(derby_day)
+  expect plan(league, seed: each(1..=5)).date_of(versus(league, "T1", "T0")) == week(other_week)
+}
+
+test "short spells come before an even spread, which another division still has" {
+  var league = numbered_league([4, 6], weeks: 30)
+  for number in 0..20 { league.closures.add((0, week(number))) }
+  season = plan(league, seed: each(1..=5))
+  expect_complete_with_short_spells(season)
+  for team in 4..10 { expect_evenly_spread(season, team, 30) }
+}
+
+test "a division is evenly spread even if another has too few dates" {
+  season = plan(numbered_league([8, 4], weeks: 13), seed: each(1..=5))
+  for team in 8..12 { expect_evenly_spread(season, team, 13) }
+}
