@@ -22,6 +22,7 @@ None.
 16. A plan never uses a date that a waiting match lost: not at that match's ground, and not at any ground if no match is still down for it before the plan.
 17. A plan never gets in the way of a derby's held day.
 18. Rules 16 and 17 only narrow the dates that a plan may use, and rule 12 is about the dates that are left.
+19. With no closure, absence, derby or shared ground, a division's rounds are evenly spread over the unblocked playing dates, whatever the seed.
 
 ## Other rules
 - "At once" means on the same day, so a ground holds one match a day.
@@ -32,7 +33,8 @@ None.
 - No two teams in the league may have the same name, and nor may two divisions.
 - In a name, any numeral counts as a digit, even `Ⅳ` or `½`. An apostrophe is never a letter, even one that Unicode calls so, such as `ʼ` or `ʻ`.
 - For the 60-day limit, a `weekly` period ends on the last day that it includes, and a blocked date still counts as part of the season. The first line that breaks the limit is reported, and only if the file has no other mistake.
-- A division with fewer rounds than there are playing dates may skip dates. With too few dates, its last rounds get none, and their byes are shown with no date.
+- With dates to spare, the rounds keep their even spread if they can. A derby or a match that has to move is then played apart from its round, which is usually the nearest. Whole rounds only move if that dates more matches, or shortens the longest spell beyond two in a row.
+- With too few dates, a division's last rounds get none, and their byes are shown with no date.
 - Giving a match a date counts for more than shortening a spell. A bye doesn't end a spell.
 - The opening draw is kept if it gives more matches a date than the rearranged one does, or as many with a shorter longest spell. Two in a row counts as no worse than one.
 - Return matches are kept in the other half of the season where that costs little.

@@ -31,6 +31,11 @@ Build it with `stet build`, which writes the program to tmp/main.
   date. With `--save`, it books that plan. It lists a waiting derby, but leaves you to rebook it.
 - `show` prints a saved season. If you've added a closure since, say, it lists the matches hit by it.
 
+If the league has no closure, absence, derby or shared ground, a division with dates to spare opens on the
+first unblocked playing date and ends on the last. The gaps between its rounds, counted in those dates,
+differ by one at most. Any other league stays near to that, but dating every match and keeping spells
+short come first. So a derby, or a match that has to move, may be played apart from the rest of its round.
+
 The makeup dates are the free playing and spare dates from today on, so a match can be brought forward.
 The date that it was postponed from isn't offered, and nor is one that leaves a team short of its
 `rest:`, but `rebook` accepts those. Leave out `--today` to go by the computer's local date.
@@ -176,6 +181,7 @@ that a bye, or any match but a derby, gets a date.
   one leaves out no match that would fit by moving at most one other.
 - The printed words, dates, grounds and spells, which are compared with generated seasons, both new and
   edited.
+- That rounds are evenly spread with nothing in the way, and nearly so with one thing in the way.
 - The search for short spells and few clashes. On generated leagues, its score agrees with a plain count
   and ends no worse than the opening draw's, and no match but a derby is left out while a playing date is
   free for it, other than a bye's. Rearranging never leaves more matches without a date, and only makes
@@ -183,5 +189,6 @@ that a bye, or any match but a derby, gets a date.
 
 That search isn't exhaustive, so another seed may fit in a match that's listed as unresolved. On four
 cores it takes under a second for 40 teams, and about 8 seconds for 8 divisions of 20, or about 20 if
-that many teams are so short of grounds that hundreds of matches can't be fitted in.
+that many teams are so short of grounds that hundreds of matches can't be fitted in. With dates to spare, it
+searches again if an even spread leaves a match out or has three in a row, which takes up to twice as long.
 Planning 300 waiting matches in 8 divisions of 20 takes about a second at most.

@@ -30,7 +30,8 @@ const max_moves_per_team = 24
 type Search { timetables: List<Timetable>, scorer: Scorer }
 type Attempt { best: Search, rng: Rng }
 
-// The result never scores worse than the timetables that were given.
+// The result never scores worse than the timetables that were given. If the scorer is pinned,
+// each round keeps its day.
 pub fn arrange(
   timetables: [Timetable],
   scorer: Scorer,
@@ -46,7 +47,9 @@ pub fn arrange(
     List.filled_by(attempt_count, n => Attempt { best: start, rng: random.stream(seed, n) })
   attempts.parallel_each((_, edit attempt) => attempt.run(calendar))
   winner = attempts.min_by(attempt => attempt.best.scorer.total) else panic("there's an attempt")
-  winner.best.timetables
+  var best = copy winner.best
+  best.even_out(calendar)
+  best.timetables
 }
 
 pub spec fn have_same_teams(a: [Timetable], b: [Timetable]) -> Bool {
@@ -74,6 +77,7 @@ fn Search.anneal(edit self, stage: Stage, calendar: Calendar, edit rng: Rng) {
     for edit timetable in @timetables {
       for _ in 0..timetable.teams.size * min(timetable.draw.round_count(), max_moves_per_team) {
         move = random_move(timetable, stage, calendar, edit rng) else continue
+        if move is :trade_day(_, _) and @scorer.is_pinned { continue }
         before = @scorer.total
         seats = apply(edit timetable, move)
         @scorer.update(timetable, seats)
@@ -85,6 +89,48 @@ fn Search.anneal(edit self, stage: Stage, calendar: Calendar, edit rng: Rng) {
       }
     }
   }
+}
+
+// Annealing lets rounds drift to any day that costs nothing. This brings each as near to its day in
+// an even spread as it can come without making the score worse.
+fn Search.even_out(edit self, calendar: Calendar) {
+  claim have_same_teams(@timetables, old @timetables)
+
+  // A move may make way for a round that has already been tried, even in another division.
+  var has_moved = true
+  while has_moved {
+    has_moved = false
+    for edit timetable in @timetables {
+      for round, goal in calendar.spread(timetable.draw.round_count()) {
+        if bring_nearer(edit timetable, edit @scorer, round, goal, calendar) { has_moved = true }
+      }
+    }
+  }
+}
+
+// If this returns false, nothing has changed.
+fn bring_nearer(
+  edit timetable: Timetable,
+  edit scorer: Scorer,
+  round: Round,
+  goal: Day,
+  calendar: Calendar,
+) -> Bool {
+  claim timetable.has_teams_of(old timetable)
+
+  (start, score, seats) = (timetable.days[round], scorer.total, all_seats(timetable))
+  nearer = calendar.playing_days.filter(day => (day - goal).abs() < (start - goal).abs())
+  for day in nearer.sorted_by(day => (day - goal).abs()) {
+    if timetable.days.get(round - 1) is some(earlier) and day <= earlier { continue }
+    if timetable.days.get(round + 1) is some(later) and day >= later { continue }
+    timetable.days[round] = day
+    scorer.update(timetable, seats)
+    if scorer.total <= score { return true }
+    timetable.days[round] = start
+    scorer.undo(timetable, seats)
+  }
+
+  false
 }
 
 // Goes from one value to the other in equal ratios, as progress goes from 0 to 1.

@@ -3,17 +3,21 @@ import ./helpers { Sketch }
 import ./league { Fixture, League, TeamId }
 import ./season { Season }
 
-fn scored_afresh(league: League, timetables: [Timetable]) -> Scorer {
-  var scorer = Scorer(league, league.derbies, Calendar(league))
+fn scored_afresh(league: League, timetables: [Timetable], is_pinned: Bool) -> Scorer {
+  var scorer = Scorer(league, league.derbies, Calendar(league), is_pinned)
   for timetable in timetables { scorer.update(timetable, all_seats(timetable)) }
   scorer
 }
 
-test "the running score stays right as moves are made and undone" (sketch: Sketch, seed: u8) {
+test "the running score stays right as moves are made and undone" (
+  sketch: Sketch,
+  seed: u8,
+  is_pinned: Bool,
+) {
   league = sketch.league()
   calendar = Calendar(league)
   var timetables = List.filled_by(2, id => Timetable(league, id, calendar))
-  var scorer = scored_afresh(league, timetables), rng = random.new(seed)
+  var scorer = scored_afresh(league, timetables, is_pinned), rng = random.new(seed)
   for _ in 0..40 {
     edit timetable = timetables[rng.below(2)]
     move = random_move(timetable, :reshaping, calendar, edit rng) else continue
@@ -24,19 +28,25 @@ test "the running score stays right as moves are made and undone" (sketch: Sketc
       scorer.undo(timetable, seats)
     }
 
-    expect scorer.total == scored_afresh(league, timetables).total
+    expect scorer.total == scored_afresh(league, timetables, is_pinned).total
   }
 }
 
-test "the score agrees with a plain count of clashes and spells" (sketch: Sketch, seed: u16) {
+test "the score agrees with a plain count of clashes and spells" (
+  sketch: Sketch,
+  seed: u16,
+  is_pinned: Bool,
+) {
   league = with_playable_derbies(sketch.league())
   timetables = shuffled(league, seed)
-  expect scored_afresh(league, timetables).total == plain_score(league, timetables)
+  expect scored_afresh(league, timetables, is_pinned).total
+    == plain_score(league, timetables, is_pinned)
 }
 
 test "there's no clash just when each match can have its round's date, and each bye is free" (
   sketch: Sketch,
   seed: u16,
+  is_pinned: Bool,
 ) {
   league = with_playable_derbies(sketch.league())
   timetables = shuffled(league, seed)
@@ -53,22 +63,25 @@ test "there's no clash just when each match can have its round's date, and each 
     }
   }
 
-  expect (scored_afresh(league, timetables).total.clashes == 0) == all_fit
+  expect (scored_afresh(league, timetables, is_pinned).total.clashes == 0) == all_fit
 }
 
 test "rearranging never adds a clash, and adds strain only to remove one" (
   sketch: Sketch,
   seed: u16,
+  is_pinned: Bool,
 ) {
   league = with_playable_derbies(sketch.league())
   calendar = Calendar(league)
   drawn = List.filled_by(2, id => Timetable(league, id, calendar))
-  arranged = arrange(drawn, Scorer(league, league.derbies, calendar), calendar, seed)
-  (before, after) = (plain_score(league, drawn), plain_score(league, arranged))
+  arranged = arrange(drawn, Scorer(league, league.derbies, calendar, is_pinned), calendar, seed)
+  (before, after) =
+    (plain_score(league, drawn, is_pinned), plain_score(league, arranged, is_pinned))
   expect (after.clashes, after.strain) <= (before.clashes, before.strain)
 
   // Nor can it have lost clashes by leaving rounds without a date.
   for division, timetable in arranged {
+    expect not is_pinned or timetable.days == drawn[division].days
     expect timetable.days.size == drawn[division].days.size
     expect timetable.days == calendar.playing_days.filter(day => timetable.days.has(day))
   }
@@ -130,22 +143,26 @@ fn slots(league: League, timetables: [Timetable]) -> List<Slot> {
 }
 
 // A slow model of the Scorer, which counts everything afresh and shares none of its code.
-fn plain_score(league: League, timetables: [Timetable]) -> Score {
+fn plain_score(league: League, timetables: [Timetable], is_pinned: Bool) -> Score {
   all_slots = slots(league, timetables)
   var clashes = 0, strain = 0, hosted = Map<(Size, Date), Int>()
   for id, team in league.teams {
     own = all_slots.filter(slot => slot.team == id)
     derbies = league.derbies.entry_list().filter(derby => derby.key.involves(id))
     var matches = derbies.map(derby => (derby.value, derby.key.home == id))
+    var moved = List<(Date, Bool)>()
     for slot in own {
       date = slot.date else continue
       if derbies.first_where(derby => derby.key == slot.fixture) is some(derby) {
         if derby.value != date { strain += 2 }
+        nearer = plain_nearer_rounds(league, own, date, derby.value)
+        if is_pinned and nearer > 0 { strain += 2 + nearer }
       } else if derbies.any(derby => derby.value == date) {
         clashes += 1
       } else if slot.fixture is some(fixture) {
         if league.absences.has((fixture.home, date)) or league.absences.has((fixture.away, date)) {
           if fixture.home == id { clashes += 1 }
+          if is_pinned { moved.push((date, fixture.home == id)) }
         } else {
           matches.push((date, fixture.home == id))
         }
@@ -156,7 +173,7 @@ fn plain_score(league: League, timetables: [Timetable]) -> Score {
       if is_home { hosted.increment((team.ground, date)) }
     }
 
-    for spell in matches.sorted().chunks_by(each => each.1) {
+    for spell in (matches + moved).sorted().chunks_by(each => each.1) {
       if spell.size >= 2 { strain += 1 + 4 * (spell.size - 1) * (spell.size - 2) }
     }
 
@@ -168,6 +185,18 @@ fn plain_score(league: League, timetables: [Timetable]) -> Score {
   }
 
   Score { clashes, strain }
+}
+
+// Distances are counted in playing dates and derbies' dates.
+fn plain_nearer_rounds(league: League, own: [Slot], round_date: Date, derby_date: Date) -> Int {
+  open = league.playing_dates.difference(league.blocked_dates)
+  dates = open.union(Set.of(league.derbies.values())).keys()
+  distance = dates_between(dates, round_date, derby_date)
+  own.count(slot => slot.date is some(date) and dates_between(dates, date, derby_date) < distance)
+}
+
+fn dates_between(dates: [Date], a: Date, b: Date) -> Int {
+  dates.count(date => min(a, b) < date <= max(a, b))
 }
 
 // A team's two byes are kept apart just as its two matches with any other team are.

@@ -30,17 +30,45 @@ pub fn plan(league: League, seed: Int = 1) -> Season {
 
   derbies_only = with_derbies(league)
   calendar = Calendar(league)
-  derbies = playable_derbies(derbies_only)
   drawn = List.filled_by(league.divisions.size, id => Timetable(league, id, calendar))
-  timetables = arrange(drawn, Scorer(league, derbies, calendar), calendar, seed)
-  arranged = book_rounds(derbies_only, timetables, calendar)
-  is_full = arranged.missing().all(fixture => league.derbies.has(fixture))
-  if is_full and excess_spell(arranged) == 0 { return arranged }
+  arranged = book_arranged(derbies_only, drawn, calendar, seed)
+  if is_flawless(arranged) { return arranged }
 
   // The search only sees the rounds' own dates. So in a crowded season, the opening draw may end up
   // with more matches fitted in, or with shorter spells.
   unarranged = book_rounds(derbies_only, drawn, calendar)
   if is_better(unarranged, arranged) { unarranged } else { arranged }
+}
+
+// With days to spare, the rounds are first pinned to their even spread. They only leave it if that
+// dates more matches, or shortens a long spell.
+fn book_arranged(
+  derbies_only: Season,
+  drawn: [Timetable],
+  calendar: Calendar,
+  seed: Int,
+) -> Season {
+  spec league = derbies_only.league
+  proved require league.has_every_division() and drawn.size == league.divisions.size
+  proved require every division, timetable in drawn { timetable.is_for(league, division) }
+  claim result.keeps_derbies_of(derbies_only) and result.keeps_days_off()
+  claim has_equal_byes(league, result.rounds) and has_one_game_a_round(league, result.rounds)
+
+  derbies = playable_derbies(derbies_only)
+  is_pinned = drawn.any(timetable => timetable.days.size < calendar.playing_days.size)
+  even = arrange(drawn, Scorer(derbies_only.league, derbies, calendar, is_pinned), calendar, seed)
+  season = book_rounds(derbies_only, even, calendar)
+  if not is_pinned or is_flawless(season) { return season }
+
+  uneven =
+    arrange(drawn, Scorer(derbies_only.league, derbies, calendar, is_pinned: false), calendar, seed)
+  other = book_rounds(derbies_only, uneven, calendar)
+  if is_better(other, season) { other } else { season }
+}
+
+// Every match but a derby has a date, and nobody has three in a row at home or away.
+fn is_flawless(season: Season) -> Bool {
+  season.missing().all(fixture => season.league.derbies.has(fixture)) and excess_spell(season) == 0
 }
 
 fn is_better(a: Season, b: Season) -> Bool {

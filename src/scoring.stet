@@ -23,8 +23,8 @@ table spell_strain(position: Int) -> Int {
 
 data Derby { day: Day, opponent: TeamId, is_home: Bool }
 
-// A day on which a team plays.
-data Outing { day: Day, is_home: Bool }
+// A day on which a team plays, or near which it does if the match has to move.
+data Outing { day: Day, is_home: Bool, has_to_move: Bool = false }
 
 // One team's season. Its score leaves out clashes with other teams at its ground.
 data Diary { outings: List<Outing> = [], score: Score = Score {} }
@@ -42,9 +42,17 @@ pub type Scorer {
   // By ground and day, how many more matches it can hold. It's negative if there are clashes.
   room: List<List<Int>>,
   absentees: List<List<TeamId>>,  // By day, the teams that are unavailable.
+  // The rounds keep their days, though there are more to spare. So a match that can't have its
+  // round's day is played on one nearby.
+  pub readonly is_pinned: Bool,
 }
 
-pub fn Scorer.new(league: League, derbies: Map<Fixture, Date>, calendar: Calendar) -> Scorer {
+pub fn Scorer.new(
+  league: League,
+  derbies: Map<Fixture, Date>,
+  calendar: Calendar,
+  is_pinned: Bool,
+) -> Scorer {
   var teams = league.teams.map(team => TeamSheet { ground: team.ground })
   for fixture, date in derbies {
     day = calendar.dates.find(date) else panic("the calendar has every derby's date")
@@ -58,7 +66,7 @@ pub fn Scorer.new(league: League, derbies: Map<Fixture, Date>, calendar: Calenda
 
   everyone: List<TeamId> = List.filled_by(league.teams.size, team => team)
   absentees = calendar.dates.map(date => everyone.filter(team => league.is_unavailable(team, date)))
-  Scorer { teams, room, absentees }
+  Scorer { teams, room, absentees, is_pinned }
 }
 
 // Takes account of a change to these seats' games.
@@ -66,7 +74,7 @@ pub fn Scorer.update(edit self, timetable: Timetable, seats: [Seat]) {
   for seat in seats {
     team = timetable.teams[seat]
     edit sheet = @teams[team]
-    sheet.previous.rewrite(timetable, seat, sheet.derbies, @absentees)
+    sheet.previous.rewrite(timetable, seat, sheet.derbies, @absentees, @is_pinned)
     @exchange_diaries(team)
   }
 }
@@ -80,14 +88,14 @@ fn Scorer.exchange_diaries(edit self, team: TeamId) {
   edit sheet = @teams[team]
   edit room = @room[sheet.ground]
   for outing in sheet.diary.outings {
-    if not outing.is_home { continue }
+    if not outing.is_home or outing.has_to_move { continue }
     if room[outing.day] < 0 { @total.clashes -= 1 }
     room[outing.day] += 1
   }
 
   swap(edit sheet.diary, edit sheet.previous)
   for outing in sheet.diary.outings {
-    if not outing.is_home { continue }
+    if not outing.is_home or outing.has_to_move { continue }
     room[outing.day] -= 1
     if room[outing.day] < 0 { @total.clashes += 1 }
   }
@@ -102,6 +110,7 @@ fn Diary.rewrite(
   seat: Seat,
   derbies: [Derby],
   absentees: [List<TeamId>],
+  is_pinned: Bool,
 ) {
   @outings.clear()
   @score = Score { strain: return_strain(timetable, seat) }
@@ -112,13 +121,18 @@ fn Diary.rewrite(
     if derbies.first_where(d => d.opponent == opponent and d.is_home == game.is_home)
         is some(derby) {
       if derby.day != day { @score.strain += stray_derby_strain }
+      if is_pinned { @score.strain += far_derby_strain(timetable, day, derby) }
     } else if derbies.any(d => d.day == day) {
       @score.clashes += 1
     } else if opponent is some(other) {
-      if not absentees[day].any(team => team == other or team == timetable.teams[seat]) {
-        @outings.push(Outing { day, is_home: game.is_home })
-      } else if game.is_home {
-        @score.clashes += 1  // It's one match to move, even if both teams are unavailable.
+      has_to_move = absentees[day].any(team => team == other or team == timetable.teams[seat])
+
+      // It's one match to move, even if both teams are unavailable.
+      if has_to_move and game.is_home { @score.clashes += 1 }
+
+      // It can only stay near its round if that makes no long spell, so it counts towards them.
+      if is_pinned or not has_to_move {
+        @outings.push(Outing { day, is_home: game.is_home, has_to_move })
       }
     }
   }
@@ -133,6 +147,14 @@ fn Diary.rewrite(
     position = if at > 0 and @outings[at - 1].is_home == outing.is_home { position + 1 } else { 1 }
     @score.strain += spell_strain(position)
   }
+}
+
+// A derby that's far from its round leaves its teams with a long wait where that round is. After
+// the first step this rises slowly, since the search may have to go by far rounds to reach the
+// nearest.
+fn far_derby_strain(timetable: Timetable, own: Day, derby: Derby) -> Int {
+  nearer = timetable.days.count(day => (day - derby.day).abs() < (own - derby.day).abs())
+  if nearer == 0 { 0 } else { 2 + nearer }
 }
 
 // A return match should be in the other half of the season, and a quarter of the rounds away.
