@@ -90,6 +90,7 @@ spec fn keeps_held_days(before: Season, after: Season, today: Date) -> Bool {
   }
 }
 
+// Booking a match that crowds no derby leaves each held day as free and as rested as it was.
 proof fn spares_derbies(
   start: Season,
   before: Season,

@@ -3,6 +3,7 @@ import time { Date }
 import ./league { Fixture, GroundId, League }
 import ./season { Season, are_apart, clear_days, have_four_teams }
 
+// This is worked out once, from the season as it stands before the plan.
 pub type OffLimits {
   lost_everywhere: Set<Date>,
   lost_at: Set<(GroundId, Date)>,
