@@ -1246,3 +1246,232 @@ test "a season that opens with a derby still ends on the last date" with scenari
       == CommandResult { stdout: expected }
   })
 }
+
+// The report's headings for the teams with three or more in a row at home or away.
+fn long_spells(report: Str) -> List<Str> {
+  report.lines()
+    .filter(line => line.cut_text("longest spell ").1 is some(n) and n != "1" and n != "2")
+}
+
+const eighteen_teams = """
+  dates: 2027-09-04 to 2028-02-12 weekly
+  blocked: 2028-01-01, 2028-01-08
+  division: One
+  team: Ash at Mill Lane
+  team: Birch at The Rec
+  team: Cedar at The Rec
+  team: Deal at Mill Lane
+  team: Elm at Hill Top
+  team: Fen at Hill Top
+  team: Gorse at Seaside
+  team: Holt at Seaside
+  team: Ivy at The Green
+  team: Juniper at Fen Road
+  division: Two
+  team: Kew at The Common
+  team: Larch at Fen Road
+  team: Maple at School Field
+  team: Nettle at School Field
+  team: Oak at The Common
+  team: Pine at The Green
+  team: Quince at Bridge Meadow
+  team: Rowan at Bridge Meadow
+  closed: Fen Road on 2027-09-18
+  closed: Mill Lane on 2027-11-20
+  closed: Mill Lane on 2028-01-22
+  closed: Mill Lane on 2028-02-05
+  closed: The Rec on 2027-12-25
+  closed: The Rec on 2028-01-15
+  derby: Pine v Maple on 2027-11-13
+  """
+
+const fourteen_teams = """
+  dates: 2027-09-04 to 2027-12-25 weekly
+  blocked: 2027-09-25
+  division: One
+  team: Ash at Mill Lane
+  team: Birch at The Rec
+  team: Cedar at Hill Top
+  team: Deal at Mill Lane
+  team: Elm at Hill Top
+  team: Fen at The Rec
+  team: Gorse at Seaside
+  team: Holt at Seaside
+  division: Two
+  team: Ivy at The Green
+  team: Juniper at The Green
+  team: Kew at Fen Road
+  team: Larch at Fen Road
+  team: Maple at The Common
+  team: Nettle at The Common
+  closed: Hill Top on 2027-09-11
+  closed: Hill Top on 2027-11-06
+  closed: The Common on 2027-11-20
+  closed: The Rec on 2027-09-11
+  closed: The Rec on 2027-11-27
+  """
+
+test "an even spread gives way if fewer teams then have three in a row" with scenarios {
+  set_time_limit(120s)
+  (league, match_count) = each((eighteen_teams, 146), (fourteen_teams, 86))
+  with_tool(() => {
+    write_file("league", league)
+    made = run_command("make league --seed 1")
+    expect made.exit_code == 0
+    expect made.stdout.starts_with("{match_count} of {match_count} matches have a date.")
+    headings = long_spells(made.stdout)
+    expect headings.size <= 1 and headings.all(heading => heading.ends_with("longest spell 3"))
+  })
+}
+
+test "rounds stay evenly spread if derbies leave no way round three in a row" with scenarios {
+  league = """
+    dates: 2027-09-04 to 2027-11-13 weekly
+    division: One
+    team: Ash at Mill Lane
+    team: Birch at The Rec
+    team: Cedar at Hill Top
+    team: Deal at Seaside
+    derby: Ash v Birch on 2027-09-04
+    derby: Cedar v Deal on 2027-09-04
+    derby: Ash v Cedar on 2027-09-18
+    derby: Deal v Birch on 2027-09-18
+    derby: Ash v Deal on 2027-10-02
+    derby: Birch v Cedar on 2027-10-02
+    derby: Birch v Ash on 2027-10-16
+    derby: Deal v Cedar on 2027-10-16
+    derby: Cedar v Ash on 2027-10-30
+    derby: Birch v Deal on 2027-10-30
+    derby: Deal v Ash on 2027-11-13
+    derby: Cedar v Birch on 2027-11-13
+    """
+  expected = """
+    12 of 12 matches have a date.
+
+    BY DATE
+
+    Sat 2027-09-04
+      One  round 1  Ash v Birch   Mill Lane
+      One  round 1  Cedar v Deal  Hill Top
+
+    Sat 2027-09-18
+      One  round 2  Ash v Cedar   Mill Lane
+      One  round 2  Deal v Birch  Seaside
+
+    Sat 2027-10-02
+      One  round 3  Ash v Deal     Mill Lane
+      One  round 3  Birch v Cedar  The Rec
+
+    Sat 2027-10-16
+      One  round 4  Birch v Ash   The Rec
+      One  round 4  Deal v Cedar  Seaside
+
+    Sat 2027-10-30
+      One  round 5  Birch v Deal  The Rec
+      One  round 5  Cedar v Ash   Hill Top
+
+    Sat 2027-11-13
+      One  round 6  Cedar v Birch  Hill Top
+      One  round 6  Deal v Ash     Seaside
+
+    BY TEAM
+
+    Ash (One): 3 home, 3 away, longest spell 3
+      Sat 2027-09-04  round 1  home  Birch  Mill Lane
+      Sat 2027-09-18  round 2  home  Cedar  Mill Lane
+      Sat 2027-10-02  round 3  home  Deal   Mill Lane
+      Sat 2027-10-16  round 4  away  Birch  The Rec
+      Sat 2027-10-30  round 5  away  Cedar  Hill Top
+      Sat 2027-11-13  round 6  away  Deal   Seaside
+
+    Birch (One): 3 home, 3 away, longest spell 3
+      Sat 2027-09-04  round 1  away  Ash    Mill Lane
+      Sat 2027-09-18  round 2  away  Deal   Seaside
+      Sat 2027-10-02  round 3  home  Cedar  The Rec
+      Sat 2027-10-16  round 4  home  Ash    The Rec
+      Sat 2027-10-30  round 5  home  Deal   The Rec
+      Sat 2027-11-13  round 6  away  Cedar  Hill Top
+
+    Cedar (One): 3 home, 3 away, longest spell 3
+      Sat 2027-09-04  round 1  home  Deal   Hill Top
+      Sat 2027-09-18  round 2  away  Ash    Mill Lane
+      Sat 2027-10-02  round 3  away  Birch  The Rec
+      Sat 2027-10-16  round 4  away  Deal   Seaside
+      Sat 2027-10-30  round 5  home  Ash    Hill Top
+      Sat 2027-11-13  round 6  home  Birch  Hill Top
+
+    Deal (One): 3 home, 3 away, longest spell 1
+      Sat 2027-09-04  round 1  away  Cedar  Hill Top
+      Sat 2027-09-18  round 2  home  Birch  Seaside
+      Sat 2027-10-02  round 3  away  Ash    Mill Lane
+      Sat 2027-10-16  round 4  home  Cedar  Seaside
+      Sat 2027-10-30  round 5  away  Birch  The Rec
+      Sat 2027-11-13  round 6  home  Ash    Seaside
+
+    UNRESOLVED
+
+    Nothing. Every match has a date.
+
+    """
+  with_tool(() => {
+    write_file("league", league)
+    expect run_command("make league --seed 1 --today 2027-09-01")
+      == CommandResult { stdout: expected }
+  })
+}
+
+test "two divisions that share a ground both open on the first date and end on the last"
+    with scenarios {
+  league = """
+    dates: 2027-09-04 to 2027-10-23 weekly
+    division: One
+    team: Ash at Mill Lane
+    team: Birch at The Rec
+    division: Two
+    team: Cedar at Mill Lane
+    team: Deal at Seaside
+    derby: Ash v Birch on 2027-09-04
+    """
+  expected = """
+    4 of 4 matches have a date.
+    Mill Lane is shared by Ash and Cedar.
+
+    BY DATE
+
+    Sat 2027-09-04
+      One  round 1  Ash v Birch   Mill Lane
+      Two  round 1  Deal v Cedar  Seaside
+
+    Sat 2027-10-23
+      One  round 2  Birch v Ash   The Rec
+      Two  round 2  Cedar v Deal  Mill Lane
+
+    BY TEAM
+
+    Ash (One): 1 home, 1 away, longest spell 1
+      Sat 2027-09-04  round 1  home  Birch  Mill Lane
+      Sat 2027-10-23  round 2  away  Birch  The Rec
+
+    Birch (One): 1 home, 1 away, longest spell 1
+      Sat 2027-09-04  round 1  away  Ash  Mill Lane
+      Sat 2027-10-23  round 2  home  Ash  The Rec
+
+    Cedar (Two): 1 home, 1 away, longest spell 1
+      Sat 2027-09-04  round 1  away  Deal  Seaside
+      Sat 2027-10-23  round 2  home  Deal  Mill Lane
+
+    Deal (Two): 1 home, 1 away, longest spell 1
+      Sat 2027-09-04  round 1  home  Cedar  Seaside
+      Sat 2027-10-23  round 2  away  Cedar  Mill Lane
+
+    UNRESOLVED
+
+    Nothing. Every match has a date.
+
+    """
+  with_tool(() => {
+    write_file("league", league)
+    expect run_command("make league --seed 1 --today 2027-09-01")
+      == CommandResult { stdout: expected }
+  })
+}

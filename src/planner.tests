@@ -324,3 +324,13 @@ test "a division is evenly spread even if another has too few dates" {
   season = plan(numbered_league([8, 4], weeks: 13), seed: each(1..=5))
   for team in 8..12 { expect_evenly_spread(season, team, 13) }
 }
+
+// The second search does no better than the opening draw here, and moves rounds to get that far.
+test "the opening draw's even spread wins a tie with rounds that have moved" {
+  var league = numbered_league([4], weeks: 7, sharing: [(2, 0), (3, 1)])
+  league.derbies[versus(league, "T3", "T1")] = week(3)
+  for number in [1, 3] { league.absences.add((0, week(number))) }
+  season = plan(league)
+  expect season.missing().size == 1 and longest_spell(season) == 2
+  expect season.statuses == unarranged(league).statuses
+}
