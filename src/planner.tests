@@ -1,3 +1,4 @@
+import random
 import ./helpers { Sketch, Small, day, numbered_league, small_league, versus, week }
 
 test "a division fits into as many dates as it has rounds" {
@@ -333,4 +334,68 @@ test "the opening draw's even spread wins a tie with rounds that have moved" {
   season = plan(league)
   expect season.missing().size == 1 and longest_spell(season) == 2
   expect season.statuses == unarranged(league).statuses
+}
+
+// Four to six teams, two to a ground, with so much in the way that a season is seldom flawless.
+fn awkward_league(seed: Int) -> League {
+  var rng = random.new(seed)
+  team_count = 4 + rng.below(3)
+  weeks = 2 * (team_count.round_up(2) - 1) + rng.below(4)
+  sharing = List.filled_by(team_count, team => (Int(team), team / 2))
+  var league = numbered_league([team_count], weeks, sharing)
+  for _ in 0..team_count {
+    league.closures.add((rng.below(league.grounds.size), week(rng.below(weeks))))
+    league.absences.add((rng.below(team_count), week(rng.below(weeks))))
+  }
+
+  if rng.chance(0.5) {
+    league.derbies[versus(league, "T0", "T2")] = week(rng.below(weeks))
+  }
+
+  league
+}
+
+// A season, and its place in README.md's order, counted with none of the planner's code.
+data Ranked { season: Season, rank: (Int, Int, Int, Bool) }
+
+// The seasons that `plan` finishes, in the order that it tries them, up to the first that dates
+// every match but an unplayable derby and has no long spell.
+fn seasons_found(league: League, seed: Int) -> List<Ranked> {
+  (derbies_only, calendar) = (with_derbies(league), Calendar(league))
+  derbies = playable_derbies(derbies_only)
+  drawn = List.filled_by(league.divisions.size, id => Timetable(league, id, calendar))
+  has_spare_days = drawn.any(timetable => timetable.days != calendar.playing_days)
+  pinnings: List<Bool?> = if has_spare_days { [true, false, none] } else { [false, none] }
+  var found = List<Ranked>()
+  for pinning in pinnings {
+    timetables = match pinning {
+      some(is_pinned) =>
+        arrange(drawn, Scorer(league, derbies, calendar, is_pinned), calendar, seed)
+      none => drawn
+    }
+
+    season = book_rounds(derbies_only, timetables, calendar)
+    undated = league.fixtures().count(fixture => season.date_of(fixture) is none)
+    long_spelled = List
+      .filled_by(league.teams.size, team => venues(season, team))
+      .count(played => played.contains("HHH") or played.contains("AAA"))
+    has_moved =
+      timetables.map(timetable => timetable.days) != drawn.map(timetable => timetable.days)
+    rank = (Int(undated), max(longest_spell(season), 2), Int(long_spelled), has_moved)
+    found.push(Ranked { season, rank })
+    if undated == league.derbies.size - derbies.size and long_spelled == 0 { break }
+  }
+
+  found
+}
+
+test "the best of the seasons that were found is kept, and the first of equals" (
+  league_seed: u32,
+  seed: u16,
+) {
+  set_time_limit(120s)
+  league = awkward_league(league_seed)
+  best = seasons_found(league, seed).min_by(found => found.rank) else panic("a season was found")
+  kept = plan(league, seed)
+  expect kept.statuses == best.season.statuses and kept.rounds == best.season.rounds
 }
