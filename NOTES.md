@@ -23,6 +23,7 @@ None.
 17. A plan never gets in the way of a derby's held day.
 18. Rules 16 and 17 only narrow the dates that a plan may use, and rule 12 is about the dates that are left.
 19. With no closure, absence, derby or shared ground, a division's rounds are evenly spread over the unblocked playing dates, whatever the seed.
+20. `make` never passes over a season that it has found for one that's worse by the order in README.md.
 
 ## Other rules
 - "At once" means on the same day, so a ground holds one match a day.
@@ -33,10 +34,11 @@ None.
 - No two teams in the league may have the same name, and nor may two divisions.
 - In a name, any numeral counts as a digit, even `Ⅳ` or `½`. An apostrophe is never a letter, even one that Unicode calls so, such as `ʼ` or `ʻ`.
 - For the 60-day limit, a `weekly` period ends on the last day that it includes, and a blocked date still counts as part of the season. The first line that breaks the limit is reported, and only if the file has no other mistake.
-- With dates to spare, the rounds keep their even spread if they can. A derby or a match that has to move is then played apart from its round, which is usually the nearest. Whole rounds only move if that dates more matches, or shortens the longest spell beyond two in a row.
+- With dates to spare, the rounds keep their even spread if they can. A derby or a match that has to move is then played apart from its round, which is usually the nearest. Whole rounds only move if that gives a better season by README.md's order.
 - With too few dates, a division's last rounds get none, and their byes are shown with no date.
-- Giving a match a date counts for more than shortening a spell. A bye doesn't end a spell.
-- The opening draw is kept if it gives more matches a date than the rearranged one does, or as many with a shorter longest spell. Two in a row counts as no worse than one.
+- A bye doesn't end a spell.
+- `make` finishes up to three seasons: one rearranged with its rounds evenly spread, one whose rounds may move if there are dates to spare, and the opening draw. It stops at the first in which nobody has three in a row, and every match but an unplayable derby has a date. Of equals, it keeps the first. What a search tries on the way is only scored, and isn't a season that was found.
+- A season's rounds are the evenly spread ones if every round of every division has its date in the even spread, however many matches are played apart from their rounds. So the opening draw's always are.
 - Return matches are kept in the other half of the season where that costs little.
 - A match that can't have its round's date moves to another playing date, and keeps its round's number. Up to three others may move to make room.
 - A derby may be on a day that isn't a playing date. Of two derbies that clash, the first in the file wins.

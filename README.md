@@ -36,6 +36,13 @@ first unblocked playing date and ends on the last. The gaps between its rounds, 
 differ by one at most. Any other league stays near to that, but dating every match and keeping spells
 short come first. So a derby, or a match that has to move, may be played apart from the rest of its round.
 
+Where `make` has finished more than one season, it keeps the better, which is settled in this order:
+
+1. More matches have a date.
+2. The longest spell at home or away is shorter. Two in a row counts as no worse than one.
+3. Fewer teams have three or more in a row. Each team counts once.
+4. Its rounds are the evenly spread ones.
+
 The makeup dates are the free playing and spare dates from today on, so a match can be brought forward.
 The date that it was postponed from isn't offered, and nor is one that leaves a team short of its
 `rest:`, but `rebook` accepts those. Leave out `--today` to go by the computer's local date.
@@ -181,6 +188,7 @@ that a bye, or any match but a derby, gets a date.
   one leaves out no match that would fit by moving at most one other.
 - The printed words, dates, grounds and spells, which are compared with generated seasons, both new and
   edited.
+- That `make` keeps the best of the seasons that it has finished, by the order above.
 - That rounds are evenly spread with nothing in the way, and nearly so with one thing in the way.
 - The search for short spells and few clashes. On generated leagues, its score agrees with a plain count
   and ends no worse than the opening draw's, and no match but a derby is left out while a playing date is

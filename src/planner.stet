@@ -31,68 +31,73 @@ pub fn plan(league: League, seed: Int = 1) -> Season {
   derbies_only = with_derbies(league)
   calendar = Calendar(league)
   drawn = List.filled_by(league.divisions.size, id => Timetable(league, id, calendar))
-  arranged = book_arranged(derbies_only, drawn, calendar, seed)
-  if is_flawless(arranged) { return arranged }
+  derbies = playable_derbies(derbies_only)
+
+  // With days to spare, the rounds are first pinned to their even spread, and then let go.
+  is_pinned = drawn.any(timetable => timetable.days.size < calendar.playing_days.size)
+  even = arrange(drawn, Scorer(league, derbies, calendar, is_pinned), calendar, seed)
+  var best = book_rounds(derbies_only, even, calendar)
+  if is_pinned and not is_flawless(best.season) {
+    loose = arrange(drawn, Scorer(league, derbies, calendar, is_pinned: false), calendar, seed)
+    best = better_of(best, book_rounds(derbies_only, loose, calendar))
+  }
 
   // The search only sees the rounds' own dates. So in a crowded season, the opening draw may end up
   // with more matches fitted in, or with shorter spells.
-  unarranged = book_rounds(derbies_only, drawn, calendar)
-  if is_better(unarranged, arranged) { unarranged } else { arranged }
+  if not is_flawless(best.season) {
+    best = better_of(best, book_rounds(derbies_only, drawn, calendar))
+  }
+
+  best.season
 }
 
-// With days to spare, the rounds are first pinned to their even spread. They only leave it if that
-// dates more matches, or shortens a long spell.
-fn book_arranged(
-  derbies_only: Season,
-  drawn: [Timetable],
-  calendar: Calendar,
-  seed: Int,
-) -> Season {
-  spec league = derbies_only.league
-  proved require league.has_every_division() and drawn.size == league.divisions.size
-  proved require every division, timetable in drawn { timetable.is_for(league, division) }
-  claim result.keeps_derbies_of(derbies_only) and result.keeps_days_off()
-  claim has_equal_byes(league, result.rounds) and has_one_game_a_round(league, result.rounds)
+// A finished season, and whether every round has its day in the even spread.
+data Candidate { season: Season, is_even: Bool }
 
-  derbies = playable_derbies(derbies_only)
-  is_pinned = drawn.any(timetable => timetable.days.size < calendar.playing_days.size)
-  even = arrange(drawn, Scorer(derbies_only.league, derbies, calendar, is_pinned), calendar, seed)
-  season = book_rounds(derbies_only, even, calendar)
-  if not is_pinned or is_flawless(season) { return season }
+// In order of importance, so the better of two seasons has the lesser flaws.
+data Flaws { missing: Int, excess_spell: Int, teams_with_long_spell: Int, is_uneven: Bool }
 
-  uneven =
-    arrange(drawn, Scorer(derbies_only.league, derbies, calendar, is_pinned: false), calendar, seed)
-  other = book_rounds(derbies_only, uneven, calendar)
-  if is_better(other, season) { other } else { season }
+Flaws is Ordered
+
+fn Candidate.flaws(self) -> Flaws {
+  excesses = excess_spells(@season)
+  Flaws {
+    missing: @season.missing().size,
+    excess_spell: excesses.max() else 0,
+    teams_with_long_spell: excesses.count(excess => excess > 0),
+    is_uneven: not @is_even,
+  }
+}
+
+// A tie goes to the first.
+fn better_of(take first: Candidate, take second: Candidate) -> Candidate {
+  if second.flaws() < first.flaws() { second } else { first }
 }
 
 // Every match but a derby has a date, and nobody has three in a row at home or away.
 fn is_flawless(season: Season) -> Bool {
-  season.missing().all(fixture => season.league.derbies.has(fixture)) and excess_spell(season) == 0
+  season.missing().all(fixture => season.league.derbies.has(fixture))
+    and excess_spells(season).all(excess => excess == 0)
 }
 
-fn is_better(a: Season, b: Season) -> Bool {
-  (a.missing().size, excess_spell(a)) < (b.missing().size, excess_spell(b))
-}
-
-// How far past two in a row the longest spell at home or away goes.
-fn excess_spell(season: Season) -> Int {
-  var excess = 0
-  for team in 0..season.league.teams.size {
+// By team, how far past two in a row its longest spell at home or away goes.
+fn excess_spells(season: Season) -> List<Int> {
+  List.filled_by(season.league.teams.size, team => {
     venues = season.venues_of(team)
+    var excess = 0
     for spell in venues.chunks_by(venue => venue.1) { excess = max(excess, spell.size - 2) }
-  }
-
-  excess
+    excess
+  })
 }
 
 // A derby that was refused stays without a date. Any other match gets a second chance.
-fn book_rounds(derbies_only: Season, timetables: [Timetable], calendar: Calendar) -> Season {
+fn book_rounds(derbies_only: Season, timetables: [Timetable], calendar: Calendar) -> Candidate {
   spec league = derbies_only.league
   proved require league.has_every_division() and timetables.size == league.divisions.size
   proved require every division, timetable in timetables { timetable.is_for(league, division) }
-  claim result.keeps_derbies_of(derbies_only) and result.keeps_days_off()
-  claim has_equal_byes(league, result.rounds) and has_one_game_a_round(league, result.rounds)
+  claim result.season.keeps_derbies_of(derbies_only) and result.season.keeps_days_off()
+  claim has_equal_byes(league, result.season.rounds)
+  claim has_one_game_a_round(league, result.season.rounds)
 
   var season = copy derbies_only
   (rounds, wishes) = read_off(season.league, timetables, calendar, season)
@@ -111,7 +116,9 @@ fn book_rounds(derbies_only: Season, timetables: [Timetable], calendar: Calendar
   }
 
   overflow.place_all(edit season, others)
-  season
+  is_even =
+    timetables.all(timetable => timetable.days == calendar.spread(timetable.draw.round_count()))
+  Candidate { season, is_even }
 }
 
 // Whether the league file's derby at this position has its day if it can, and no date if it can't.

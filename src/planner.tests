@@ -151,7 +151,7 @@ test "with nothing in the way, nobody has three in a row" (
 fn unarranged(league: League) -> Season {
   calendar = Calendar(league)
   drawn = List.filled_by(league.divisions.size, id => Timetable(league, id, calendar))
-  book_rounds(with_derbies(league), drawn, calendar)
+  book_rounds(with_derbies(league), drawn, calendar).season
 }
 
 test "rearranging loses no match, and only lengthens a long spell to gain one" (
@@ -374,7 +374,7 @@ fn seasons_found(league: League, seed: Int) -> List<Ranked> {
       none => drawn
     }
 
-    season = book_rounds(derbies_only, timetables, calendar)
+    season = book_rounds(derbies_only, timetables, calendar).season
     undated = league.fixtures().count(fixture => season.date_of(fixture) is none)
     long_spelled = List
       .filled_by(league.teams.size, team => venues(season, team))
