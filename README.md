@@ -164,6 +164,8 @@ its day can still be rebooked there, and isn't left short of rest by the plan.
   unavailable, or a derby higher in the file has one of its teams or its ground that day. Then it has
   no date.
 - Moving matches to make room for another never leaves one of them without a date.
+- It's one of the seasons that `make` finished, and none of the others gives more matches a date. Nor is any
+  of them better by the rest of the order above, as `make` measures it. That measuring is only tested.
 
 The proofs start from what was read from the two files, and stop before a season is turned into CSV or
 a paragraph is worded. They're about commands that finish, and don't rule out a crash. Nor do they say
@@ -188,7 +190,8 @@ that a bye, or any match but a derby, gets a date.
   one leaves out no match that would fit by moving at most one other.
 - The printed words, dates, grounds and spells, which are compared with generated seasons, both new and
   edited.
-- That `make` keeps the best of the seasons that it has finished, by the order above.
+- How `make` measures a finished season: its longest spell, its teams with three in a row and its even
+  spread, in that order. On generated leagues, it keeps the season that a plain count puts first.
 - That rounds are evenly spread with nothing in the way, and nearly so with one thing in the way.
 - The search for short spells and few clashes. On generated leagues, its score agrees with a plain count
   and ends no worse than the opening draw's, and no match but a derby is left out while a playing date is

@@ -28,6 +28,15 @@ pub fn plan(league: League, seed: Int = 1) -> Season {
   claim has_one_game_a_round(league, result.rounds)
   claim result.keeps_days_off()
 
+  // It's one of the seasons that were finished, and none of those is better.
+  claim any book_rounds returned kept {
+    identical(kept.season, result)
+      and every book_rounds returned found { kept.flaws() <= found.flaws() }
+  }
+
+  // So no match is given up for shorter spells or an even spread.
+  claim every book_rounds returned found { result.missing().size <= found.season.missing().size }
+
   derbies_only = with_derbies(league)
   calendar = Calendar(league)
   drawn = List.filled_by(league.divisions.size, id => Timetable(league, id, calendar))
@@ -48,6 +57,7 @@ pub fn plan(league: League, seed: Int = 1) -> Season {
     best = better_of(best, book_rounds(derbies_only, drawn, calendar))
   }
 
+  proof derbies_stay_settled(derbies_only, best.season)
   best.season
 }
 
@@ -131,6 +141,12 @@ spec fn is_derby_settled(season: Season, at: Int) -> Bool {
   }
 
   season.date_of(derby.key) == if can_be_played { some(derby.value) } else { none }
+}
+
+proof fn derbies_stay_settled(before: Season, after: Season) {
+  require after.keeps_derbies_of(before)
+  require every at in 0..before.league.derbies.size { is_derby_settled(before, at) }
+  claim every at in 0..after.league.derbies.size { is_derby_settled(after, at) }
 }
 
 // Everyone in an odd division has two byes, and nobody in an even one has any.
