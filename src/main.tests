@@ -5,7 +5,7 @@ import server/scenarios {
 }
 import ./helpers { small_league_text }
 
-const pair = """
+const pair_league = """
   dates: 2027-09-04, 2027-09-11
   spare: 2027-09-18, 2027-09-25
   division: One
@@ -15,8 +15,24 @@ const pair = """
 
   """
 
-fn with_tool(scene: fn()) {
-  scenarios.run(main, autostart: false, files: [("league", pair)], scene)
+// What `make` saves for pair_league.
+const pair_season = """
+  round,date,home,away,status
+  1,2027-09-04,Birch,Ash,
+  2,2027-09-11,Ash,Birch,
+
+  """
+
+// A day before every sample season, so that none of its dates has passed.
+const preseason = "--today 2027-09-01"
+
+const show_season = "show league season {preseason}"
+
+// Runs the scene on a machine with a file called league and, if it's given, one called season.
+fn with_files(league: Str, season: Str? = none, settings: [Str] = [], scene: fn()) {
+  var files: List<(Str, [u8])> = [("league", league.bytes)]
+  if season is some(text) { files.push(("season", text.bytes)) }
+  scenarios.run(main, autostart: false, settings: settings, files: files, scene)
 }
 
 fn refused(message: Str) -> CommandResult {
@@ -50,7 +66,7 @@ test "make prints the season by date and by team" with scenarios {
     Nothing. Every match has a date.
 
     """
-  with_tool(() => {
+  with_files(pair_league, () => {
     expect run_command("make league") == CommandResult { stdout: expected }
   })
 }
@@ -65,15 +81,14 @@ test "a clash is listed with its cause, and the exit code is 1" with scenarios {
         Sat 2027-09-18, Sat 2027-09-25
 
     """
-  with_tool(() => {
-    write_file("league", pair + "closed: Mill Lane on 2027-09-11")
+  with_files(pair_league + "closed: Mill Lane on 2027-09-11", () => {
     made = run_command("make league --today 2027-08-01")
     expect made.exit_code == 1 and made.stdout.ends_with(expected)
   })
 }
 
 test "a bad league file is refused" with scenarios {
-  with_tool(() => {
+  with_files(pair_league, () => {
     expect run_command("make other") == refused("other: no such file or folder")
     write_file("other", small_league_text(below: "team: Fir"))
     expect run_command("make other") == refused("other, line 12: expected team: NAME at GROUND")
@@ -82,17 +97,16 @@ test "a bad league file is refused" with scenarios {
 }
 
 test "a saved season is shown as it was made, and is never overwritten" with scenarios {
-  saved = "round,date,home,away,status\n1,2027-09-04,Birch,Ash,\n2,2027-09-11,Ash,Birch,\n"
-  with_tool(() => {
+  with_files(pair_league, () => {
     made = run_command("make league --save season")
-    expect read_file("season") == saved
+    expect read_file("season") == pair_season
     expect run_command("show league season") == made
     for name in ["season", "league"] {
       expect run_command("make league --save {name}")
         == refused("{name} already exists. Choose another name, or remove it first")
     }
 
-    expect read_file("league") == pair
+    expect read_file("league") == pair_league
   })
 }
 
@@ -108,24 +122,18 @@ test "show lists what later edits have spoiled" with scenarios {
     ),
     ("team: Cedar at Hill Top", "Cedar v Ash (One) has no date."),
   )
-  with_tool(() => {
-    _ = run_command("make league --save season")
-    write_file("league", pair + line)
+  with_files(pair_league + line, pair_season, () => {
     shown = run_command("show league season")
     expect shown.exit_code == 1 and shown.stdout.contains(complaint)
   })
 }
 
 test "show lists byes that an edit has made unequal" with scenarios {
-  with_tool(() => {
-    _ = run_command("make league --save season")
-    write_file("season", ((read_file("season") else "").bytes) + "3,,Ash,,bye")
+  with_files(pair_league, pair_season + "3,,Ash,,bye", () => {
     shown = run_command("show league season")
     expect shown.exit_code == 1 and shown.stdout.ends_with("the same number of byes.\n")
   })
 }
-
-const both = "league season --today 2027-09-01"
 
 test "a match is postponed, and rebooked on a makeup date" with scenarios {
   offer = """
@@ -134,40 +142,40 @@ test "a match is postponed, and rebooked on a makeup date" with scenarios {
         Sat 2027-09-18, Sat 2027-09-25
 
     """
-  with_tool(() => {
-    _ = run_command("make league --save season")
-    expect run_command("postpone {both} ash birch") == CommandResult { stdout: offer }
-    expect run_command("postpone {both} ash birch") == CommandResult { stdout: offer }
-    expect run_command("show {both}").stdout.ends_with(offer)
-    expect run_command("rebook {both} Ash Birch 2027-09-25")
+  with_files(pair_league, pair_season, () => {
+    expect run_command("postpone league season ash birch {preseason}")
+      == CommandResult { stdout: offer }
+    expect run_command("postpone league season ash birch {preseason}")
+      == CommandResult { stdout: offer }
+    expect run_command(show_season).stdout.ends_with(offer)
+    expect run_command("rebook league season Ash Birch 2027-09-25 {preseason}")
       == CommandResult { stdout: "Ash v Birch is now on Sat 2027-09-25.\n" }
     expect read_file("season")
       == "round,date,home,away,status\n1,2027-09-04,Birch,Ash,\n2,2027-09-25,Ash,Birch,\n"
-    expect run_command("show {both}").exit_code == 0
+    expect run_command(show_season).exit_code == 0
   })
 }
 
 test "a change that's refused says why, and leaves the file alone" with scenarios {
   (command, message) = each(
     (
-      "rebook {both} Ash Birch 2027-09-04",
+      "rebook league season Ash Birch 2027-09-04 {preseason}",
       "Ash v Birch can't be on Sat 2027-09-04: Birch v Ash is on that day",
     ),
     (
-      "rebook {both} Birch Ash 2027-09-18",
+      "rebook league season Birch Ash 2027-09-18 {preseason}",
       "Birch v Ash is already on Sat 2027-09-04. To move it, postpone it first",
     ),
     (
-      "rebook {both} Ash Birch 2026-09-18",
+      "rebook league season Ash Birch 2026-09-18 {preseason}",
       "2026-09-18 has passed. If the match was played then, add --today 2026-09-18",
     ),
-    ("postpone {both} Ash Ash", "Ash v Ash isn't a league match"),
-    ("postpone {both} Ash Fir", "the league has no team called \"Fir\""),
+    ("postpone league season Ash Ash {preseason}", "Ash v Ash isn't a league match"),
+    ("postpone league season Ash Fir {preseason}", "the league has no team called \"Fir\""),
     ("postpone league other Ash Birch", "other: no such file or folder"),
   )
-  with_tool(() => {
-    _ = run_command("make league --save season")
-    _ = run_command("postpone {both} Ash Birch")
+  with_files(pair_league, pair_season, () => {
+    _ = run_command("postpone league season Ash Birch {preseason}")
     before = read_file("season")
     expect run_command(command) == refused(message)
     expect read_file("season") == before
@@ -175,25 +183,27 @@ test "a change that's refused says why, and leaves the file alone" with scenario
 }
 
 test "two commands at once act as if one ran after the other" with scenarios {
-  other =
-    each("rebook {both} Birch Ash 2027-09-18", "rebook {both} Birch Ash 2027-09-25", "show {both}")
-  with_tool(() => {
-    _ = run_command("make league --save season")
-    _ = run_command("postpone {both} Ash Birch")
-    _ = run_command("postpone {both} Birch Ash")
-    check_concurrent("rebook {both} Ash Birch 2027-09-18", other, reads: ["show {both}"])
+  other = each(
+    "rebook league season Birch Ash 2027-09-18 {preseason}",
+    "rebook league season Birch Ash 2027-09-25 {preseason}",
+    show_season,
+  )
+  with_files(pair_league, pair_season, () => {
+    _ = run_command("postpone league season Ash Birch {preseason}")
+    _ = run_command("postpone league season Birch Ash {preseason}")
+    command = "rebook league season Ash Birch 2027-09-18 {preseason}"
+    check_concurrent(command, other, reads: [show_season])
   })
 }
 
 test "whatever fails, the season is the old one or the new one" with scenarios {
-  with_tool(() => {
-    _ = run_command("make league --save season")
-    check_all_or_nothing("postpone {both} Ash Birch", reads: ["show {both}"])
+  with_files(pair_league, pair_season, () => {
+    check_all_or_nothing("postpone league season Ash Birch {preseason}", reads: [show_season])
   })
 }
 
 test "a reader that goes away ends the tool with 141" with scenarios {
-  with_tool(() => {
+  with_files(pair_league, () => {
     process = start_command("make league")
     process.close_output()
     expect process.wait_for_exit(1m) == 141
@@ -202,16 +212,14 @@ test "a reader that goes away ends the tool with 141" with scenarios {
 
 test "a team isn't shown with a bye on the day of its makeup" with scenarios {
   season = "round,date,home,away,status\n1,2027-09-04,Ash,Birch,postponed\n2,2027-09-11,Ash,,bye\n"
-  with_tool(() => {
-    write_file("league", pair + "team: Cedar at Hill Top")
-    write_file("season", season)
-    expect run_command("show {both}").stdout.contains("Bye: Ash")
-    expect run_command("rebook {both} Ash Birch 2027-09-11").exit_code == 0
-    expect not run_command("show {both}").stdout.contains("Bye: Ash")
+  with_files(pair_league + "team: Cedar at Hill Top", season, () => {
+    expect run_command(show_season).stdout.contains("Bye: Ash")
+    expect run_command("rebook league season Ash Birch 2027-09-11 {preseason}").exit_code == 0
+    expect not run_command(show_season).stdout.contains("Bye: Ash")
 
     // It has the day off again if the makeup is called off too.
-    _ = run_command("postpone {both} Ash Birch")
-    expect run_command("show {both}").stdout.contains("Bye: Ash")
+    _ = run_command("postpone league season Ash Birch {preseason}")
+    expect run_command(show_season).stdout.contains("Bye: Ash")
   })
 }
 
@@ -244,13 +252,12 @@ test "a note after a ground's name doesn't get the ground booked twice" with sce
     BY TEAM
 
     """
-  with_tool(() => {
-    write_file("league", league)
-    made = run_command("make league --seed 2 --today 2027-09-01 --save noted")
+  with_files(league, () => {
+    made = run_command("make league --seed 2 {preseason} --save noted")
     expect made.exit_code == 0 and made.stdout.starts_with(expected)
 
     write_file("league", league.replace(" # shared with Ash", ""))
-    expect run_command("make league --seed 2 --today 2027-09-01 --save plain") == made
+    expect run_command("make league --seed 2 {preseason} --save plain") == made
     expect read_file("noted") == read_file("plain")
   })
 }
@@ -293,16 +300,13 @@ test "every kind of line may have a comment, and a name may have a number" with 
         Sat 2027-10-02
 
     """
-  with_tool(() => {
-    write_file("league", league)
-    write_file("season", season)
-    expect run_command("show {both}") == CommandResult { exit_code: 1, stdout: expected }
+  with_files(league, season, () => {
+    expect run_command(show_season) == CommandResult { exit_code: 1, stdout: expected }
   })
 }
 
 test "what's left of a line before its comment is refused as usual" with scenarios {
-  with_tool(() => {
-    write_file("league", pair + "team: Eagles #A at Hill Top")
+  with_files(pair_league + "team: Eagles #A at Hill Top", () => {
     expect run_command("make league") == refused("league, line 7: expected team: NAME at GROUND")
   })
 }
@@ -325,9 +329,7 @@ test "dates before the lost one are offered, and the lost one can still be booke
 
     """
   date = each("2027-09-11", "2027-10-16")
-  with_tool(() => {
-    write_file("league", league)
-    write_file("season", season)
+  with_files(league, season, () => {
     expect run_command("postpone league season Ash Birch --today 2027-09-11")
       == CommandResult { stdout: offer }
     expect run_command("show league season --today 2027-09-11").stdout.ends_with(offer)
@@ -343,10 +345,9 @@ test "with only the lost date free, no makeup date is offered" with scenarios {
       No makeup date is free. Try adding "spare:" dates.
 
     """
-  with_tool(() => {
-    write_file("league", pair.replace("spare: 2027-09-18, 2027-09-25\n", ""))
-    _ = run_command("make league --save season")
-    expect run_command("postpone {both} Ash Birch") == CommandResult { stdout: offer }
+  with_files(pair_league.replace("spare: 2027-09-18, 2027-09-25\n", ""), pair_season, () => {
+    expect run_command("postpone league season Ash Birch {preseason}")
+      == CommandResult { stdout: offer }
   })
 }
 
@@ -400,19 +401,17 @@ test "a season that was edited in a spreadsheet is read, and saved tidily" with 
     6,2027-10-09,Birch,,bye
 
     """
-  with_tool(() => {
-    write_file("league", league)
-    write_file("season", season)
-    expect run_command("postpone {both} Cedar Ash") == CommandResult { stdout: offer }
+  with_files(league, season, () => {
+    expect run_command("postpone league season Cedar Ash {preseason}")
+      == CommandResult { stdout: offer }
     expect read_file("season") == saved
   })
 }
 
 test "a row that lacks a team is refused at its line, which counts empty rows" with scenarios {
   season = "round,date,home,away,status\n1,2027-09-04,Birch,Ash,\n,,,,\n2,2027-09-11,Ash,,\n"
-  with_tool(() => {
-    write_file("season", season)
-    expect run_command("show {both}") == refused("season, line 4: a team's name is missing")
+  with_files(pair_league, season, () => {
+    expect run_command(show_season) == refused("season, line 4: a team's name is missing")
   })
 }
 
@@ -423,17 +422,15 @@ test "without --today, today is the computer's local date" with scenarios {
     ("JST-9", "2027-09-18T00:30:00+09:00"),
     ("UTC", "2027-09-18T12:00:00Z"),
   )
-  league = pair.replace("2027-09-18, 2027-09-25", "2027-09-17, 2027-09-18")
+  league = pair_league.replace("2027-09-18, 2027-09-25", "2027-09-17, 2027-09-18")
   offer = """
     Ash v Birch (One) was postponed from Sat 2027-09-11.
       Makeup dates:
         Sat 2027-09-18
 
     """
-  scenarios.run(main, autostart: false, settings: ["TZ={zone_rule}"], () => {
+  with_files(league, pair_season, settings: ["TZ={zone_rule}"], () => {
     move_clock((time.parse(now) else panic("a test has a bad time")) - Clock.now())
-    write_file("league", league)
-    _ = run_command("make league --save season")
     expect run_command("postpone league season Ash Birch") == CommandResult { stdout: offer }
     expect run_command("show league season").stdout.ends_with(offer)
     expect run_command("rebook league season Ash Birch 2027-09-17")
@@ -446,14 +443,12 @@ test "without --today, today is the computer's local date" with scenarios {
 test "no command books a team when it's unavailable, even for a derby" with scenarios {
   offer = "  Makeup dates:\n    Sat 2027-09-25\n"
   reason = "Sat 2027-09-04, but Ash is unavailable.\n"
-  with_tool(() => {
-    _ = run_command("make league --save season")
-    write_file("league", pair + "unavailable: Ash on 2027-09-04, 2027-09-18")
-    made = run_command("make league --today 2027-09-01")
+  with_files(pair_league + "unavailable: Ash on 2027-09-04, 2027-09-18", pair_season, () => {
+    made = run_command("make league {preseason}")
     expect made.exit_code == 1 and made.stdout.ends_with("It's the derby for {reason}{offer}")
-    shown = run_command("show {both}")
+    shown = run_command(show_season)
     expect shown.exit_code == 1 and shown.stdout.ends_with("is down for {reason}{offer}")
-    expect run_command("rebook {both} Birch Ash 2027-09-18")
+    expect run_command("rebook league season Birch Ash 2027-09-18 {preseason}")
       == refused("Birch v Ash can't be on Sat 2027-09-18: Ash is unavailable")
   })
 }
@@ -495,20 +490,17 @@ test "rest narrows the makeup dates that are listed, and rebook ignores it" with
         Sun 2027-09-05, Tue 2027-09-14, Wed 2027-09-15, Tue 2027-09-21
 
     """
-  with_tool(() => {
-    write_file("league", league)
-    write_file("season", season)
-    expect run_command("show {both}") == CommandResult { exit_code: 1, stdout: expected }
-    expect run_command("rebook {both} Ash Birch 2027-09-19")
+  with_files(league, season, () => {
+    expect run_command(show_season) == CommandResult { exit_code: 1, stdout: expected }
+    expect run_command("rebook league season Ash Birch 2027-09-19 {preseason}")
       == CommandResult { stdout: "Ash v Birch is now on Sun 2027-09-19.\n" }
-    expect run_command("show {both}").exit_code == 0
+    expect run_command(show_season).exit_code == 0
   })
 }
 
 test "rest changes no date in a new season" with scenarios {
-  league = pair.replace("2027-09-11", "2027-09-05")
-  with_tool(() => {
-    write_file("league", league)
+  league = pair_league.replace("2027-09-11", "2027-09-05")
+  with_files(league, () => {
     made = run_command("make league")
     write_file("league", "rest: 6\n" + league)
     expect made.exit_code == 0 and run_command("make league") == made
@@ -554,15 +546,6 @@ const wet_season = """
 
   """
 
-fn with_wet_season(scene: fn()) {
-  scenarios.run(
-    main,
-    autostart: false,
-    files: [("league", wet_league), ("season", wet_season)],
-    scene,
-  )
-}
-
 // The rows of the season file that aren't in wet_season, which has as many.
 fn changed_rows() -> List<Text> {
   saved = read_file("season") else panic("the season file is missing")
@@ -578,7 +561,7 @@ test "washout calls off a day's matches in league order, past or future" with sc
 
     """
   command = "washout league season 2027-09-18 --today {each("2027-09-17", "2027-09-23")}"
-  with_wet_season(() => {
+  with_files(wet_league, wet_season, () => {
     expect run_command(command) == CommandResult { stdout: expected }
     expect changed_rows() == [
       "3,2027-09-18,Ash,Birch,postponed",
@@ -595,8 +578,8 @@ test "washout may be for just one ground" with scenarios {
     Deal v Elm (Two) was postponed from Sat 2027-09-18.
 
     """
-  with_wet_season(() => {
-    expect run_command("washout {both} 2027-09-18 --ground 'mill lane'")
+  with_files(wet_league, wet_season, () => {
+    expect run_command("washout league season 2027-09-18 --ground 'mill lane' {preseason}")
       == CommandResult { stdout: expected }
     expect changed_rows() == ["3,2027-09-18,Ash,Birch,postponed", "1,2027-09-18,Deal,Elm,postponed"]
   })
@@ -608,21 +591,27 @@ test "a washout that's refused says why, and leaves the file alone" with scenari
     ("2027-09-18 --ground 'The Rec'", "there's no match to call off"),
     ("2027-09-11", "there's no match to call off"),
   )
-  with_wet_season(() => {
-    expect run_command("washout {both} {operands}") == refused(message)
+  with_files(wet_league, wet_season, () => {
+    expect run_command("washout league season {operands} {preseason}") == refused(message)
     expect read_file("season") == wet_season
   })
 }
 
 test "whatever fails, a washout calls off all of its matches or none" with scenarios {
-  with_wet_season(() => check_all_or_nothing("washout {both} 2027-09-18", reads: ["show {both}"]))
+  with_files(wet_league, wet_season, () => {
+    check_all_or_nothing("washout league season 2027-09-18 {preseason}", reads: [show_season])
+  })
 }
 
 test "a washout takes turns with another change" with scenarios {
-  other = each("washout {both} 2027-09-18", "rebook {both} Cedar Ash 2027-09-18")
-  with_wet_season(() => check_concurrent("washout {both} 2027-09-18", other, reads: [
-    "show {both}",
-  ]))
+  other = each(
+    "washout league season 2027-09-18 {preseason}",
+    "rebook league season Cedar Ash 2027-09-18 {preseason}",
+  )
+  with_files(wet_league, wet_season, () => {
+    command = "washout league season 2027-09-18 {preseason}"
+    check_concurrent(command, other, reads: [show_season])
+  })
 }
 
 test "a wet day's matches are planned, rebooked, and called off again" with scenarios {
@@ -642,7 +631,7 @@ test "a wet day's matches are planned, rebooked, and called off again" with scen
     Rebooked 3 of 4.
 
     """
-  with_wet_season(() => {
+  with_files(wet_league, wet_season, () => {
     _ = run_command("washout league season 2027-09-18 --today 2027-09-17")
     before = read_file("season")
     expect run_command("catchup league season --today 2027-09-18")
@@ -695,9 +684,7 @@ test "a plan works around rest, closures and unavailable teams" with scenarios {
     """
   (option, count) =
     each(("", "Planned 3 of 4. Nothing is saved without --save."), ("--save", "Rebooked 3 of 4."))
-  with_tool(() => {
-    write_file("league", league)
-    write_file("season", season)
+  with_files(league, season, () => {
     expect run_command("catchup league season --today 2027-09-11 {option}")
       == CommandResult { exit_code: 1, stdout: "{plan}{count}\n" }
   })
@@ -711,25 +698,26 @@ test "a plan begins a week from today, or on any day that hasn't passed" with sc
     ("--today 2027-09-01 --from 2027-10-17", "Sat 2027-10-23"),
   )
   expected = "Cedar v Ash (One): {date}\nPlanned 1 of 1. Nothing is saved without --save.\n"
-  with_wet_season(() => {
+  with_files(wet_league, wet_season, () => {
     expect run_command("catchup league season {options}") == CommandResult { stdout: expected }
   })
 }
 
 test "a clashing match isn't waiting, so there may be nothing to plan" with scenarios {
-  with_wet_season(() => {
-    expect run_command("catchup {both} --save").exit_code == 0
-    expect run_command("catchup {both}")
+  with_files(wet_league, wet_season, () => {
+    expect run_command("catchup league season --save {preseason}").exit_code == 0
+    expect run_command("catchup league season {preseason}")
       == CommandResult { stdout: "Planned 0 of 0. Nothing is saved without --save.\n" }
-    expect run_command("catchup {both} --save") == CommandResult { stdout: "Rebooked 0 of 0.\n" }
+    expect run_command("catchup league season --save {preseason}")
+      == CommandResult { stdout: "Rebooked 0 of 0.\n" }
     expect changed_rows() == ["2,2027-09-22,Cedar,Ash,"]
-    expect run_command("show {both}").stdout.contains("Deal v Elm (Two) is down for Sat 2027-09-18")
+    expect run_command(show_season).stdout.contains("Deal v Elm (Two) is down for Sat 2027-09-18")
   })
 }
 
 test "a catchup that's refused says why, and leaves the file alone" with scenarios {
   (operands, message) = each(
-    ("{both} --from 2027-08-31", "2027-08-31 has passed"),
+    ("league season --from 2027-08-31 {preseason}", "2027-08-31 has passed"),
     ("league other", "other: no such file or folder"),
     (
       "league season --today 9999-12-25",
@@ -737,25 +725,29 @@ test "a catchup that's refused says why, and leaves the file alone" with scenari
     ),
   )
   option = each("", "--save")
-  with_wet_season(() => {
+  with_files(wet_league, wet_season, () => {
     expect run_command("catchup {operands} {option}") == refused(message)
     expect read_file("season") == wet_season
   })
 }
 
 test "whatever fails, a plan is saved whole or not at all" with scenarios {
-  with_wet_season(() => {
-    _ = run_command("washout {both} 2027-09-18")
-    check_all_or_nothing("catchup {both} --save", reads: ["show {both}"])
+  with_files(wet_league, wet_season, () => {
+    _ = run_command("washout league season 2027-09-18 {preseason}")
+    check_all_or_nothing("catchup league season --save {preseason}", reads: [show_season])
   })
 }
 
 test "a plan takes turns with another change" with scenarios {
-  other =
-    each("catchup {both} --save", "rebook {both} Ash Birch 2027-09-22", "washout {both} 2027-09-25")
-  with_wet_season(() => {
-    _ = run_command("washout {both} 2027-09-18")
-    check_concurrent("catchup {both} --save", other, reads: ["show {both}"])
+  other = each(
+    "catchup league season --save {preseason}",
+    "rebook league season Ash Birch 2027-09-22 {preseason}",
+    "washout league season 2027-09-25 {preseason}",
+  )
+  with_files(wet_league, wet_season, () => {
+    _ = run_command("washout league season 2027-09-18 {preseason}")
+    command = "catchup league season --save {preseason}"
+    check_concurrent(command, other, reads: [show_season])
   })
 }
 
@@ -786,15 +778,6 @@ const trio_season = """
 
   """
 
-fn with_trio_season(scene: fn()) {
-  scenarios.run(
-    main,
-    autostart: false,
-    files: [("league", trio_league), ("season", trio_season)],
-    scene,
-  )
-}
-
 test "a match is switched from a closed ground on the day, and its return too" with scenarios {
   switched = """
     Birch v Ash is now on Sat 2027-09-18, at The Rec.
@@ -814,8 +797,7 @@ test "a match is switched from a closed ground on the day, and its return too" w
       Sat 2027-10-09  round 6  home  Birch  Mill Lane
 
     """
-  with_trio_season(() => {
-    write_file("league", trio_league + "closed: Mill Lane on 2027-09-18")
+  with_files(trio_league + "closed: Mill Lane on 2027-09-18", trio_season, () => {
     expect run_command("switch league season Ash Birch --today 2027-09-18")
       == CommandResult { stdout: switched }
     expect read_file("season") == saved
@@ -842,8 +824,7 @@ test "a switched match waits in the place of a return that was postponed" with s
     .replace("2,2027-09-11,Cedar,Ash,", "2,2027-09-11,Ash,Cedar,postponed")
     .replace("5,2027-10-02,Ash,Cedar", "5,2027-10-02,Cedar,Ash")
   files = "league season --today 2027-09-20"
-  with_trio_season(() => {
-    write_file("season", trio_season.replace("Cedar,Ash,", "Cedar,Ash,postponed"))
+  with_files(trio_league, trio_season.replace("Cedar,Ash,", "Cedar,Ash,postponed"), () => {
     expect run_command("switch {files} ash CEDAR") == CommandResult { stdout: switched }
     expect read_file("season") == saved
     expect run_command("postpone {files} Ash Cedar") == CommandResult { stdout: offer }
@@ -865,14 +846,15 @@ test "a derby is switched with a return that never had a date, or has no row" wi
         Sat 2027-09-11, Sat 2027-09-18, Sat 2027-09-25
 
     """
-  with_tool(() => {
-    write_file("season", "round,date,home,away,status\n1,2027-09-04,Birch,Ash,\n{row}")
-    expect run_command("switch {both} Birch Ash") == CommandResult { stdout: switched }
+  with_files(pair_league, "round,date,home,away,status\n1,2027-09-04,Birch,Ash,\n{row}", () => {
+    expect run_command("switch league season Birch Ash {preseason}")
+      == CommandResult { stdout: switched }
     expect read_file("season")
       == "round,date,home,away,status\n1,2027-09-04,Ash,Birch,\n{round},,Birch,Ash,\n"
-    shown = run_command("show {both}")
+    shown = run_command(show_season)
     expect shown.exit_code == 1 and shown.stdout.ends_with(complaint)
-    expect run_command("switch {both} Birch Ash") == refused("Birch v Ash has no date to keep")
+    expect run_command("switch league season Birch Ash {preseason}")
+      == refused("Birch v Ash has no date to keep")
   })
 }
 
@@ -886,8 +868,7 @@ test "a switch is refused if a day has passed, or the teams aren't a match" with
     ("Ash Ash --today 2027-09-01", "Ash v Ash isn't a league match"),
   )
   closure = each("", "closed: Mill Lane on 2027-09-18")
-  with_trio_season(() => {
-    write_file("league", trio_league + closure)
+  with_files(trio_league + closure, trio_season, () => {
     expect run_command("switch league season {operands}") == refused(message)
     expect read_file("season") == trio_season
   })
@@ -906,21 +887,28 @@ test "a switch is refused whole if either match can't be played on its new date"
     (tenants, "1,2027-10-09,Elm,Deal,", "{second}: Mill Lane is taken by Elm v Deal"),
     ("team: Deal at Seaside", "3,2027-09-18,Deal,Ash,", "{first}: Deal v Ash is on that day"),
   )
-  with_trio_season(() => {
-    write_file("league", trio_league + lines)
-    write_file("season", trio_season + row)
-    expect run_command("switch {both} Ash Birch") == refused(message)
+  with_files(trio_league + lines, trio_season + row, () => {
+    expect run_command("switch league season Ash Birch {preseason}") == refused(message)
     expect read_file("season") == trio_season + row
   })
 }
 
 test "whatever fails, both matches are switched or neither is" with scenarios {
-  with_trio_season(() => check_all_or_nothing("switch {both} Ash Birch", reads: ["show {both}"]))
+  with_files(trio_league, trio_season, () => {
+    check_all_or_nothing("switch league season Ash Birch {preseason}", reads: [show_season])
+  })
 }
 
 test "a switch takes turns with another change" with scenarios {
-  other = each("switch {both} Ash Birch", "switch {both} Ash Cedar", "postpone {both} Birch Ash")
-  with_trio_season(() => check_concurrent("switch {both} Ash Birch", other, reads: ["show {both}"]))
+  other = each(
+    "switch league season Ash Birch {preseason}",
+    "switch league season Ash Cedar {preseason}",
+    "postpone league season Birch Ash {preseason}",
+  )
+  with_files(trio_league, trio_season, () => {
+    command = "switch league season Ash Birch {preseason}"
+    check_concurrent(command, other, reads: [show_season])
+  })
 }
 
 test "a ground is booked once a day however it's spelled, and printed as it first was"
@@ -1015,10 +1003,8 @@ test "a ground is booked once a day however it's spelled, and printed as it firs
         Sat 2027-09-18
 
     """
-  with_tool(() => {
-    write_file("league", league)
-    write_file("season", season)
-    expect run_command("show {both}") == CommandResult { exit_code: 1, stdout: expected }
+  with_files(league, season, () => {
+    expect run_command(show_season) == CommandResult { exit_code: 1, stdout: expected }
   })
 }
 
@@ -1039,8 +1025,7 @@ test "make keeps apart two teams that spell their ground differently" with scena
     team: Deal at Seaside
     derby: Ash v Birch on 2027-09-04
     """
-  with_tool(() => {
-    write_file("league", league)
+  with_files(league, () => {
     made = run_command("make league --save season")
     expect made.exit_code == 0 and made.stdout.contains("{first} is shared by Ash and Cedar.")
     expect (read_file("season") else "").contains("2027-09-11,Cedar,Deal")
@@ -1056,7 +1041,7 @@ test "a plan doesn't use a day that was washed out, though it's still a makeup d
 
     """
   files = "league season --today 2027-09-18"
-  with_trio_season(() => {
+  with_files(trio_league, trio_season, () => {
     _ = run_command("washout {files} 2027-09-18")
     _ = run_command("washout {files} 2027-09-25")
     expect run_command("catchup {files}") == CommandResult { exit_code: 1, stdout: plan }
@@ -1101,9 +1086,7 @@ test "if a match is still down for a lost day, a plan only avoids the ground tha
     Planned 3 of 3. Nothing is saved without --save.
 
     """
-  with_tool(() => {
-    write_file("league", league)
-    write_file("season", season)
+  with_files(league, season, () => {
     expect run_command("catchup league season --today 2027-09-18") == CommandResult { stdout: plan }
   })
 }
@@ -1119,17 +1102,10 @@ const derby_league = """
   derby: Ash v Birch on 2027-10-16
   """
 
-fn with_waiting_derby(scene: fn()) {
-  season = trio_season
-    .replace("Cedar,Ash,", "Cedar,Ash,postponed")
-    .replace("Ash,Birch,", "Ash,Birch,postponed")
-  scenarios.run(
-    main,
-    autostart: false,
-    files: [("league", derby_league), ("season", season)],
-    scene,
-  )
-}
+// Ash v Birch is the derby, and Cedar v Ash is waiting too.
+const waiting_derby_season = trio_season
+  .replace("Cedar,Ash,", "Cedar,Ash,postponed")
+  .replace("Ash,Birch,", "Ash,Birch,postponed")
 
 test "a plan works round a waiting derby's day, so that it can be rebooked there" with scenarios {
   plan = """
@@ -1139,7 +1115,7 @@ test "a plan works round a waiting derby's day, so that it can be rebooked there
 
     """
   files = "league season --today 2027-09-26"
-  with_waiting_derby(() => {
+  with_files(derby_league, waiting_derby_season, () => {
     expect run_command("catchup {files} --save") == CommandResult { exit_code: 1, stdout: plan }
     expect run_command("rebook {files} Ash Birch 2027-10-16")
       == CommandResult { stdout: "Ash v Birch is now on Sat 2027-10-16.\n" }
@@ -1149,7 +1125,7 @@ test "a plan works round a waiting derby's day, so that it can be rebooked there
 test "a derby holds a day before the plan begins, but not one that has passed" with scenarios {
   (today, date) = each(("2027-10-16", "Sat 2027-10-23"), ("2027-10-17", "Sun 2027-10-17"))
   command = "catchup league season --today {today} --from 2027-10-17 {each("", "--save")}"
-  with_waiting_derby(() => {
+  with_files(derby_league, waiting_derby_season, () => {
     expect run_command(command).stdout.starts_with("Cedar v Ash (One): {date}\n")
   })
 }
@@ -1161,16 +1137,15 @@ test "every command refuses a league with a day that's far outside the season" w
   )
   command = each(
     "make league",
-    "show {both}",
-    "postpone {both} Ash Birch",
-    "rebook {both} Ash Birch 2027-10-16",
-    "switch {both} Ash Birch",
-    "washout {both} 2027-09-18",
-    "catchup {both} --save",
+    show_season,
+    "postpone league season Ash Birch {preseason}",
+    "rebook league season Ash Birch 2027-10-16 {preseason}",
+    "switch league season Ash Birch {preseason}",
+    "washout league season 2027-09-18 {preseason}",
+    "catchup league season --save {preseason}",
   )
   reason = "is more than 60 days outside the season, which is 2027-09-04 to 2027-10-16"
-  with_trio_season(() => {
-    write_file("league", trio_league + line)
+  with_files(trio_league + line, trio_season, () => {
     expect run_command(command) == refused("league, line 7: {date} {reason}")
     expect read_file("season") == trio_season
   })
@@ -1184,8 +1159,7 @@ test "a day or a period that comes within 60 days of the season is accepted" wit
         Sat 2027-10-16
 
     """
-  with_trio_season(() => {
-    write_file("league", trio_league + lines)
+  with_files(trio_league + lines, trio_season, () => {
     expect run_command("postpone league season Ash Birch --today 2027-09-18")
       == CommandResult { stdout: offer }
   })
@@ -1195,8 +1169,7 @@ test "six teams with thirty dates play every three or four weeks, from first to 
     with scenarios {
   var league = "dates: 2027-09-04 to 2028-03-25 weekly\ndivision: One\n"
   for team in 0..6 { league += "team: T{team} at G{team}\n" }
-  with_tool(() => {
-    write_file("league", league)
+  with_files(league, () => {
     made = run_command("make league --seed 2")
     dates = made.stdout.lines().filter_map(line => Date.parse(try line.strip_prefix("Sat ")))
     expect dates.size == 10 and "{dates[0]} to {dates[9]}" == "2027-09-04 to 2028-03-25"
@@ -1240,10 +1213,8 @@ test "a season that opens with a derby still ends on the last date" with scenari
     Nothing. Every match has a date.
 
     """
-  with_tool(() => {
-    write_file("league", league)
-    expect run_command("make league --seed 1 --today 2027-09-01")
-      == CommandResult { stdout: expected }
+  with_files(league, () => {
+    expect run_command("make league --seed 1 {preseason}") == CommandResult { stdout: expected }
   })
 }
 
@@ -1314,8 +1285,7 @@ const fourteen_teams = """
 test "an even spread gives way if fewer teams then have three in a row" with scenarios {
   set_time_limit(120s)
   (league, match_count) = each((eighteen_teams, 146), (fourteen_teams, 86))
-  with_tool(() => {
-    write_file("league", league)
+  with_files(league, () => {
     made = run_command("make league --seed 1")
     expect made.exit_code == 0
     expect made.stdout.starts_with("{match_count} of {match_count} matches have a date.")
@@ -1413,10 +1383,8 @@ test "rounds stay evenly spread if derbies leave no way round three in a row" wi
     Nothing. Every match has a date.
 
     """
-  with_tool(() => {
-    write_file("league", league)
-    expect run_command("make league --seed 1 --today 2027-09-01")
-      == CommandResult { stdout: expected }
+  with_files(league, () => {
+    expect run_command("make league --seed 1 {preseason}") == CommandResult { stdout: expected }
   })
 }
 
@@ -1469,9 +1437,7 @@ test "two divisions that share a ground both open on the first date and end on t
     Nothing. Every match has a date.
 
     """
-  with_tool(() => {
-    write_file("league", league)
-    expect run_command("make league --seed 1 --today 2027-09-01")
-      == CommandResult { stdout: expected }
+  with_files(league, () => {
+    expect run_command("make league --seed 1 {preseason}") == CommandResult { stdout: expected }
   })
 }
