@@ -3,30 +3,11 @@ import server/scenarios {
   CommandResult, check_all_or_nothing, check_concurrent, move_clock, read_file, run_command,
   start_command, write_file,
 }
+import ./commands/samples {
+  header, pair_league, pair_season, preseason, show_season, three_teams, trio_league, trio_season,
+  two_divisions, two_teams, wet_league, wet_season,
+}
 import ./helpers { small_league_text }
-
-const pair_league = """
-  dates: 2027-09-04, 2027-09-11
-  spare: 2027-09-18, 2027-09-25
-  division: One
-  team: Ash at Mill Lane
-  team: Birch at The Rec
-  derby: Birch v Ash on 2027-09-04
-
-  """
-
-// What `make` saves for pair_league.
-const pair_season = """
-  round,date,home,away,status
-  1,2027-09-04,Birch,Ash,
-  2,2027-09-11,Ash,Birch,
-
-  """
-
-// A day before every sample season, so that none of its dates has passed.
-const preseason = "--today 2027-09-01"
-
-const show_season = "show league season {preseason}"
 
 // Runs the scene on a machine with a file called league and, if it's given, one called season.
 fn with_files(league: Str, season: Str? = none, settings: [Str] = [], scene: fn()) {
@@ -150,8 +131,7 @@ test "a match is postponed, and rebooked on a makeup date" with scenarios {
     expect run_command(show_season).stdout.ends_with(offer)
     expect run_command("rebook league season Ash Birch 2027-09-25 {preseason}")
       == CommandResult { stdout: "Ash v Birch is now on Sat 2027-09-25.\n" }
-    expect read_file("season")
-      == "round,date,home,away,status\n1,2027-09-04,Birch,Ash,\n2,2027-09-25,Ash,Birch,\n"
+    expect read_file("season") == "{header}\n1,2027-09-04,Birch,Ash,\n2,2027-09-25,Ash,Birch,\n"
     expect run_command(show_season).exit_code == 0
   })
 }
@@ -211,7 +191,7 @@ test "a reader that goes away ends the tool with 141" with scenarios {
 }
 
 test "a team isn't shown with a bye on the day of its makeup" with scenarios {
-  season = "round,date,home,away,status\n1,2027-09-04,Ash,Birch,postponed\n2,2027-09-11,Ash,,bye\n"
+  season = "{header}\n1,2027-09-04,Ash,Birch,postponed\n2,2027-09-11,Ash,,bye\n"
   with_files(pair_league + "team: Cedar at Hill Top", season, () => {
     expect run_command(show_season).stdout.contains("Bye: Ash")
     expect run_command("rebook league season Ash Birch 2027-09-11 {preseason}").exit_code == 0
@@ -227,9 +207,7 @@ test "a note after a ground's name doesn't get the ground booked twice" with sce
   league = """
     dates: 2027-09-04, 2027-09-11
     spare: 2027-09-18
-    division: One
-    team: Ash at Mill Lane
-    team: Birch at The Rec
+    {two_teams}
     division: Two
     team: Cedar at Mill Lane # shared with Ash
     team: Deal at Seaside
@@ -274,7 +252,7 @@ test "every kind of line may have a comment, and a name may have a number" with 
     closed: Pitch #2 on 2027-09-11, 2027-09-18 # work on the drains
     derby: Ash #1 v Birch on 2027-09-04 #
     """
-  season = "round,date,home,away,status\n1,2027-09-04,Ash #1,Birch,\n2,2027-09-11,Birch,Ash #1,\n"
+  season = "{header}\n1,2027-09-04,Ash #1,Birch,\n2,2027-09-11,Birch,Ash #1,\n"
   expected = """
     1 of 2 matches have a date.
 
@@ -316,12 +294,10 @@ test "dates before the lost one are offered, and the lost one can still be booke
     dates: 2027-09-04 to 2027-10-16 weekly
     spare: 2027-09-29, 2027-10-23
     blocked: 2027-10-02
-    division: One
-    team: Ash at Mill Lane
-    team: Birch at The Rec
+    {two_teams}
     closed: Mill Lane on 2027-09-25
     """
-  season = "round,date,home,away,status\n1,2027-09-18,Birch,Ash,\n2,2027-10-16,Ash,Birch,\n"
+  season = "{header}\n1,2027-09-18,Birch,Ash,\n2,2027-10-16,Ash,Birch,\n"
   offer = """
     Ash v Birch (One) was postponed from Sat 2027-10-16.
       Makeup dates:
@@ -352,16 +328,8 @@ test "with only the lost date free, no makeup date is offered" with scenarios {
 }
 
 test "a season that was edited in a spreadsheet is read, and saved tidily" with scenarios {
-  league = """
-    dates: 2027-09-04 to 2027-10-09 weekly
-    spare: 2027-10-16
-    division: One
-    team: Ash at Mill Lane
-    team: Birch at The Rec
-    team: Cedar at Hill Top
-    """
   season = """
-    round,date,home,away,status
+    {header}
     ,,,,
     1,2027-09-04,Ash,Birch,
     1,2027-09-04,Cedar,,Bye
@@ -386,7 +354,7 @@ test "a season that was edited in a spreadsheet is read, and saved tidily" with 
 
     """
   saved = """
-    round,date,home,away,status
+    {header}
     1,2027-09-04,Ash,Birch,
     1,2027-09-04,Cedar,,bye
     2,2027-09-11,Birch,Cedar,postponed
@@ -401,7 +369,7 @@ test "a season that was edited in a spreadsheet is read, and saved tidily" with 
     6,2027-10-09,Birch,,bye
 
     """
-  with_files(league, season, () => {
+  with_files(trio_league, season, () => {
     expect run_command("postpone league season Cedar Ash {preseason}")
       == CommandResult { stdout: offer }
     expect read_file("season") == saved
@@ -409,7 +377,7 @@ test "a season that was edited in a spreadsheet is read, and saved tidily" with 
 }
 
 test "a row that lacks a team is refused at its line, which counts empty rows" with scenarios {
-  season = "round,date,home,away,status\n1,2027-09-04,Birch,Ash,\n,,,,\n2,2027-09-11,Ash,,\n"
+  season = "{header}\n1,2027-09-04,Birch,Ash,\n,,,,\n2,2027-09-11,Ash,,\n"
   with_files(pair_league, season, () => {
     expect run_command(show_season) == refused("season, line 4: a team's name is missing")
   })
@@ -458,13 +426,11 @@ test "rest narrows the makeup dates that are listed, and rebook ignores it" with
     dates: 2027-09-04, 2027-09-18
     spare: 2027-09-05, 2027-09-14 to 2027-09-22
     rest: 2
-    division: One
-    team: Ash at Mill Lane
-    team: Birch at The Rec
+    {two_teams}
     unavailable: Birch on 2027-09-04
     unavailable: Ash on 2027-09-22
     """
-  season = "round,date,home,away,status\n1,2027-09-04,Ash,Birch,\n2,2027-09-18,Birch,Ash,\n"
+  season = "{header}\n1,2027-09-04,Ash,Birch,\n2,2027-09-18,Birch,Ash,\n"
   expected = """
     1 of 2 matches have a date.
 
@@ -506,45 +472,6 @@ test "rest changes no date in a new season" with scenarios {
     expect made.exit_code == 0 and run_command("make league") == made
   })
 }
-
-const wet_league = """
-  dates: 2027-09-04 to 2027-10-09 weekly
-  spare: 2027-09-22, 2027-10-16, 2027-10-23
-  division: One
-  team: Ash at Mill Lane
-  team: Birch at The Rec
-  team: Cedar at Hill Top
-  division: Two
-  team: Deal at Mill Lane
-  team: Elm at The Green
-  division: Three
-  team: Fen at Fen Road
-  team: Gorse at The Common
-  derby: Fen v Gorse on 2027-09-18
-
-  """
-
-// On 18 September there's a derby, and Deal v Elm clashes with Ash v Birch.
-const wet_season = """
-  round,date,home,away,status
-  1,2027-09-04,Birch,Cedar,
-  1,2027-09-04,Ash,,bye
-  2,2027-09-11,Cedar,Ash,postponed
-  2,2027-09-11,Birch,,bye
-  1,2027-09-18,Fen,Gorse,
-  3,2027-09-18,Ash,Birch,
-  1,2027-09-18,Deal,Elm,
-  3,2027-09-18,Cedar,,bye
-  4,2027-09-25,Cedar,Birch,
-  4,2027-09-25,Ash,,bye
-  5,2027-10-02,Ash,Cedar,
-  5,2027-10-02,Birch,,bye
-  6,2027-10-09,Birch,Ash,
-  2,2027-10-09,Elm,Deal,
-  2,2027-10-09,Gorse,Fen,
-  6,2027-10-09,Cedar,,bye
-
-  """
 
 // The rows of the season file that aren't in wet_season, which has as many.
 fn changed_rows() -> List<Text> {
@@ -659,9 +586,7 @@ test "a plan works around rest, closures and unavailable teams" with scenarios {
     dates: 2027-09-04, 2027-09-11
     spare: 2027-09-18, 2027-09-19, 2027-09-21, 2027-09-22
     rest: 2
-    division: One
-    team: Ash at Mill Lane
-    team: Birch at The Rec
+    {two_teams}
     division: Two
     team: Deal at Mill Lane
     team: Elm at The Green
@@ -669,7 +594,7 @@ test "a plan works around rest, closures and unavailable teams" with scenarios {
     closed: The Green on 2027-09-18
     """
   season = """
-    round,date,home,away,status
+    {header}
     1,2027-09-04,Ash,Birch,postponed
     2,2027-09-11,Birch,Ash,postponed
     2,2027-09-11,Deal,Elm,postponed
@@ -751,33 +676,6 @@ test "a plan takes turns with another change" with scenarios {
   })
 }
 
-const trio_league = """
-  dates: 2027-09-04 to 2027-10-09 weekly
-  spare: 2027-10-16
-  division: One
-  team: Ash at Mill Lane
-  team: Birch at The Rec
-  team: Cedar at Hill Top
-
-  """
-
-const trio_season = """
-  round,date,home,away,status
-  1,2027-09-04,Birch,Cedar,
-  1,2027-09-04,Ash,,bye
-  2,2027-09-11,Cedar,Ash,
-  2,2027-09-11,Birch,,bye
-  3,2027-09-18,Ash,Birch,
-  3,2027-09-18,Cedar,,bye
-  4,2027-09-25,Cedar,Birch,
-  4,2027-09-25,Ash,,bye
-  5,2027-10-02,Ash,Cedar,
-  5,2027-10-02,Birch,,bye
-  6,2027-10-09,Birch,Ash,
-  6,2027-10-09,Cedar,,bye
-
-  """
-
 test "a match is switched from a closed ground on the day, and its return too" with scenarios {
   switched = """
     Birch v Ash is now on Sat 2027-09-18, at The Rec.
@@ -846,11 +744,10 @@ test "a derby is switched with a return that never had a date, or has no row" wi
         Sat 2027-09-11, Sat 2027-09-18, Sat 2027-09-25
 
     """
-  with_files(pair_league, "round,date,home,away,status\n1,2027-09-04,Birch,Ash,\n{row}", () => {
+  with_files(pair_league, "{header}\n1,2027-09-04,Birch,Ash,\n{row}", () => {
     expect run_command("switch league season Birch Ash {preseason}")
       == CommandResult { stdout: switched }
-    expect read_file("season")
-      == "round,date,home,away,status\n1,2027-09-04,Ash,Birch,\n{round},,Birch,Ash,\n"
+    expect read_file("season") == "{header}\n1,2027-09-04,Ash,Birch,\n{round},,Birch,Ash,\n"
     shown = run_command(show_season)
     expect shown.exit_code == 1 and shown.stdout.ends_with(complaint)
     expect run_command("switch league season Birch Ash {preseason}")
@@ -930,7 +827,7 @@ test "a ground is booked once a day however it's spelled, and printed as it firs
     team: Holt at Hill Top 2
     """
   season = """
-    round,date,home,away,status
+    {header}
     1,2027-09-04,Birch,Ash,
     1,2027-09-04,Cedar,Deal,
     1,2027-09-04,Elm,Fen,
@@ -1055,12 +952,7 @@ test "if a match is still down for a lost day, a plan only avoids the ground tha
   league = """
     dates: 2027-09-04 to 2027-09-25 weekly
     spare: 2027-10-02, 2027-10-09
-    division: One
-    team: Ash at Mill Lane
-    team: Birch at The Rec
-    division: Two
-    team: Cedar at Mill Lane
-    team: Deal at Seaside
+    {two_divisions}
     division: Three
     team: Elm at The Green
     team: Fen at Fen Road
@@ -1069,7 +961,7 @@ test "if a match is still down for a lost day, a plan only avoids the ground tha
     team: Holt at School Field
     """
   season = """
-    round,date,home,away,status
+    {header}
     1,2027-09-04,Birch,Ash,
     1,2027-09-04,Deal,Cedar,
     1,2027-09-04,Fen,Elm,
@@ -1095,10 +987,7 @@ const derby_league = """
   dates: 2027-09-04 to 2027-10-09 weekly
   spare: 2027-10-16, 2027-10-17, 2027-10-23
   rest: 1
-  division: One
-  team: Ash at Mill Lane
-  team: Birch at The Rec
-  team: Cedar at Hill Top
+  {three_teams}
   derby: Ash v Birch on 2027-10-16
   """
 
@@ -1182,9 +1071,7 @@ test "six teams with thirty dates play every three or four weeks, from first to 
 test "a season that opens with a derby still ends on the last date" with scenarios {
   league = """
     dates: 2027-09-04 to 2027-10-09 weekly
-    division: One
-    team: Ash at Mill Lane
-    team: Birch at The Rec
+    {two_teams}
     derby: Ash v Birch on 2027-09-04
     """
   expected = """
@@ -1297,10 +1184,7 @@ test "an even spread gives way if fewer teams then have three in a row" with sce
 test "rounds stay evenly spread if derbies leave no way round three in a row" with scenarios {
   league = """
     dates: 2027-09-04 to 2027-11-13 weekly
-    division: One
-    team: Ash at Mill Lane
-    team: Birch at The Rec
-    team: Cedar at Hill Top
+    {three_teams}
     team: Deal at Seaside
     derby: Ash v Birch on 2027-09-04
     derby: Cedar v Deal on 2027-09-04
@@ -1392,12 +1276,7 @@ test "two divisions that share a ground both open on the first date and end on t
     with scenarios {
   league = """
     dates: 2027-09-04 to 2027-10-23 weekly
-    division: One
-    team: Ash at Mill Lane
-    team: Birch at The Rec
-    division: Two
-    team: Cedar at Mill Lane
-    team: Deal at Seaside
+    {two_divisions}
     derby: Ash v Birch on 2027-09-04
     """
   expected = """
