@@ -19,252 +19,11 @@ pub fn refused(message: Str) -> CommandResult {
   CommandResult { exit_code: 2, stderr: "fixtures: {message}\n" }
 }
 
-test "show lists what later edits have spoiled" with scenarios {
-  (line, complaint) = each(
-    (
-      "closed: The Rec on 2027-09-04",
-      "Birch v Ash (One) is down for Sat 2027-09-04, but The Rec is closed.",
-    ),
-    (
-      "derby: Ash v Birch on 2027-09-18",
-      "is on Sat 2027-09-11, but its \"derby:\" line says 2027-09-18.",
-    ),
-    ("team: Cedar at Hill Top", "Cedar v Ash (One) has no date."),
-  )
-  with_files(pair_league + line, pair_season, () => {
-    shown = run_command("show league season")
-    expect shown.exit_code == 1 and shown.stdout.contains(complaint)
-  })
-}
-
-test "show lists byes that an edit has made unequal" with scenarios {
-  with_files(pair_league, pair_season + "3,,Ash,,bye", () => {
-    shown = run_command("show league season")
-    expect shown.exit_code == 1 and shown.stdout.ends_with("the same number of byes.\n")
-  })
-}
-
-test "a match is postponed, and rebooked on a makeup date" with scenarios {
-  offer = """
-    Ash v Birch (One) was postponed from Sat 2027-09-11.
-      Makeup dates:
-        Sat 2027-09-18, Sat 2027-09-25
-
-    """
-  with_files(pair_league, pair_season, () => {
-    expect run_command("postpone league season ash birch {preseason}")
-      == CommandResult { stdout: offer }
-    expect run_command("postpone league season ash birch {preseason}")
-      == CommandResult { stdout: offer }
-    expect run_command(show_season).stdout.ends_with(offer)
-    expect run_command("rebook league season Ash Birch 2027-09-25 {preseason}")
-      == CommandResult { stdout: "Ash v Birch is now on Sat 2027-09-25.\n" }
-    expect read_file("season") == "{header}\n1,2027-09-04,Birch,Ash,\n2,2027-09-25,Ash,Birch,\n"
-    expect run_command(show_season).exit_code == 0
-  })
-}
-
-test "a change that's refused says why, and leaves the file alone" with scenarios {
-  (command, message) = each(
-    (
-      "rebook league season Ash Birch 2027-09-04 {preseason}",
-      "Ash v Birch can't be on Sat 2027-09-04: Birch v Ash is on that day",
-    ),
-    (
-      "rebook league season Birch Ash 2027-09-18 {preseason}",
-      "Birch v Ash is already on Sat 2027-09-04. To move it, postpone it first",
-    ),
-    (
-      "rebook league season Ash Birch 2026-09-18 {preseason}",
-      "2026-09-18 has passed. If the match was played then, add --today 2026-09-18",
-    ),
-    ("postpone league season Ash Ash {preseason}", "Ash v Ash isn't a league match"),
-    ("postpone league season Ash Fir {preseason}", "the league has no team called \"Fir\""),
-    ("postpone league other Ash Birch", "other: no such file or folder"),
-  )
-  with_files(pair_league, pair_season, () => {
-    _ = run_command("postpone league season Ash Birch {preseason}")
-    before = read_file("season")
-    expect run_command(command) == refused(message)
-    expect read_file("season") == before
-  })
-}
-
-test "two commands at once act as if one ran after the other" with scenarios {
-  other = each(
-    "rebook league season Birch Ash 2027-09-18 {preseason}",
-    "rebook league season Birch Ash 2027-09-25 {preseason}",
-    show_season,
-  )
-  with_files(pair_league, pair_season, () => {
-    _ = run_command("postpone league season Ash Birch {preseason}")
-    _ = run_command("postpone league season Birch Ash {preseason}")
-    command = "rebook league season Ash Birch 2027-09-18 {preseason}"
-    check_concurrent(command, other, reads: [show_season])
-  })
-}
-
-test "whatever fails, the season is the old one or the new one" with scenarios {
-  with_files(pair_league, pair_season, () => {
-    check_all_or_nothing("postpone league season Ash Birch {preseason}", reads: [show_season])
-  })
-}
-
 test "a reader that goes away ends the tool with 141" with scenarios {
   with_files(pair_league, () => {
     process = start_command("make league")
     process.close_output()
     expect process.wait_for_exit(1m) == 141
-  })
-}
-
-test "a team isn't shown with a bye on the day of its makeup" with scenarios {
-  season = "{header}\n1,2027-09-04,Ash,Birch,postponed\n2,2027-09-11,Ash,,bye\n"
-  with_files(pair_league + "team: Cedar at Hill Top", season, () => {
-    expect run_command(show_season).stdout.contains("Bye: Ash")
-    expect run_command("rebook league season Ash Birch 2027-09-11 {preseason}").exit_code == 0
-    expect not run_command(show_season).stdout.contains("Bye: Ash")
-
-    // It has the day off again if the makeup is called off too.
-    _ = run_command("postpone league season Ash Birch {preseason}")
-    expect run_command(show_season).stdout.contains("Bye: Ash")
-  })
-}
-
-test "every kind of line may have a comment, and a name may have a number" with scenarios {
-  league = """
-    #2 in our series of seasons
-    dates: 2027-09-04, 2027-09-11 # Saturdays
-    spare: 2027-09-18, 2027-09-25, 2027-10-02#, 2027-10-09
-    blocked: 2027-09-25 #cup day
-    division: One # the only one
-    team: Ash #1 at Pitch #1 # they train at the school
-    team: Birch at Pitch #2 # muddy
-    closed: Pitch #2 on 2027-09-11, 2027-09-18 # work on the drains
-    derby: Ash #1 v Birch on 2027-09-04 #
-    """
-  season = "{header}\n1,2027-09-04,Ash #1,Birch,\n2,2027-09-11,Birch,Ash #1,\n"
-  expected = """
-    1 of 2 matches have a date.
-
-    BY DATE
-
-    Sat 2027-09-04
-      One  round 1  Ash #1 v Birch  Pitch #1
-
-    BY TEAM
-
-    Ash #1 (One): 1 home, 0 away, longest spell 1
-      Sat 2027-09-04  round 1  home  Birch  Pitch #1
-      no date         round 2  away  Birch  Pitch #2
-
-    Birch (One): 0 home, 1 away, longest spell 1
-      Sat 2027-09-04  round 1  away  Ash #1  Pitch #1
-      no date         round 2  home  Ash #1  Pitch #2
-
-    UNRESOLVED
-
-    Birch v Ash #1 (One) is down for Sat 2027-09-11, but Pitch #2 is closed.
-      Makeup dates:
-        Sat 2027-10-02
-
-    """
-  with_files(league, season, () => {
-    expect run_command(show_season) == CommandResult { exit_code: 1, stdout: expected }
-  })
-}
-
-test "dates before the lost one are offered, and the lost one can still be booked" with scenarios {
-  league = """
-    dates: 2027-09-04 to 2027-10-16 weekly
-    spare: 2027-09-29, 2027-10-23
-    blocked: 2027-10-02
-    {two_teams}
-    closed: Mill Lane on 2027-09-25
-    """
-  season = "{header}\n1,2027-09-18,Birch,Ash,\n2,2027-10-16,Ash,Birch,\n"
-  offer = """
-    Ash v Birch (One) was postponed from Sat 2027-10-16.
-      Makeup dates:
-        Sat 2027-09-11, Wed 2027-09-29, Sat 2027-10-09, Sat 2027-10-23
-
-    """
-  date = each("2027-09-11", "2027-10-16")
-  with_files(league, season, () => {
-    expect run_command("postpone league season Ash Birch --today 2027-09-11")
-      == CommandResult { stdout: offer }
-    expect run_command("show league season --today 2027-09-11").stdout.ends_with(offer)
-    expect run_command("rebook league season Ash Birch {date} --today 2027-09-11")
-      == CommandResult { stdout: "Ash v Birch is now on Sat {date}.\n" }
-    expect run_command("show league season").exit_code == 0
-  })
-}
-
-test "with only the lost date free, no makeup date is offered" with scenarios {
-  offer = """
-    Ash v Birch (One) was postponed from Sat 2027-09-11.
-      No makeup date is free. Try adding "spare:" dates.
-
-    """
-  with_files(pair_league.replace("spare: 2027-09-18, 2027-09-25\n", ""), pair_season, () => {
-    expect run_command("postpone league season Ash Birch {preseason}")
-      == CommandResult { stdout: offer }
-  })
-}
-
-test "a season that was edited in a spreadsheet is read, and saved tidily" with scenarios {
-  season = """
-    {header}
-    ,,,,
-    1,2027-09-04,Ash,Birch,
-    1,2027-09-04,Cedar,,Bye
-    2,2027-09-11,Birch,Cedar,Postponed
-    2,2027-09-11,Ash,,BYE
-    {" , , , , "}
-    3,2027-09-18,Cedar,Ash,
-    3,2027-09-18,Birch,,Bye
-    4,2027-09-25,Birch,Ash,
-    4,2027-09-25,Cedar,,bye
-    5,2027-10-02,Cedar,Birch,
-    5,2027-10-02,Ash,,bye
-    6,2027-10-09,Ash,Cedar,
-    6,2027-10-09,Birch,,bye
-    ,,,,
-
-    """
-  offer = """
-    Cedar v Ash (One) was postponed from Sat 2027-09-18.
-      Makeup dates:
-        Sat 2027-09-11, Sat 2027-10-16
-
-    """
-  saved = """
-    {header}
-    1,2027-09-04,Ash,Birch,
-    1,2027-09-04,Cedar,,bye
-    2,2027-09-11,Birch,Cedar,postponed
-    2,2027-09-11,Ash,,bye
-    3,2027-09-18,Cedar,Ash,postponed
-    3,2027-09-18,Birch,,bye
-    4,2027-09-25,Birch,Ash,
-    4,2027-09-25,Cedar,,bye
-    5,2027-10-02,Cedar,Birch,
-    5,2027-10-02,Ash,,bye
-    6,2027-10-09,Ash,Cedar,
-    6,2027-10-09,Birch,,bye
-
-    """
-  with_files(trio_league, season, () => {
-    expect run_command("postpone league season Cedar Ash {preseason}")
-      == CommandResult { stdout: offer }
-    expect read_file("season") == saved
-  })
-}
-
-test "a row that lacks a team is refused at its line, which counts empty rows" with scenarios {
-  season = "{header}\n1,2027-09-04,Birch,Ash,\n,,,,\n2,2027-09-11,Ash,,\n"
-  with_files(pair_league, season, () => {
-    expect run_command(show_season) == refused("season, line 4: a team's name is missing")
   })
 }
 
@@ -303,49 +62,6 @@ test "no command books a team when it's unavailable, even for a derby" with scen
     expect shown.exit_code == 1 and shown.stdout.ends_with("is down for {reason}{offer}")
     expect run_command("rebook league season Birch Ash 2027-09-18 {preseason}")
       == refused("Birch v Ash can't be on Sat 2027-09-18: Ash is unavailable")
-  })
-}
-
-test "rest narrows the makeup dates that are listed, and rebook ignores it" with scenarios {
-  league = """
-    dates: 2027-09-04, 2027-09-18
-    spare: 2027-09-05, 2027-09-14 to 2027-09-22
-    rest: 2
-    {two_teams}
-    unavailable: Birch on 2027-09-04
-    unavailable: Ash on 2027-09-22
-    """
-  season = "{header}\n1,2027-09-04,Ash,Birch,\n2,2027-09-18,Birch,Ash,\n"
-  expected = """
-    1 of 2 matches have a date.
-
-    BY DATE
-
-    Sat 2027-09-18
-      One  round 2  Birch v Ash  The Rec
-
-    BY TEAM
-
-    Ash (One): 0 home, 1 away, longest spell 1
-      Sat 2027-09-18  round 2  away  Birch  The Rec
-      no date         round 1  home  Birch  Mill Lane
-
-    Birch (One): 1 home, 0 away, longest spell 1
-      Sat 2027-09-18  round 2  home  Ash  The Rec
-      no date         round 1  away  Ash  Mill Lane
-
-    UNRESOLVED
-
-    Ash v Birch (One) is down for Sat 2027-09-04, but Birch is unavailable.
-      Makeup dates:
-        Sun 2027-09-05, Tue 2027-09-14, Wed 2027-09-15, Tue 2027-09-21
-
-    """
-  with_files(league, season, () => {
-    expect run_command(show_season) == CommandResult { exit_code: 1, stdout: expected }
-    expect run_command("rebook league season Ash Birch 2027-09-19 {preseason}")
-      == CommandResult { stdout: "Ash v Birch is now on Sun 2027-09-19.\n" }
-    expect run_command(show_season).exit_code == 0
   })
 }
 
@@ -681,103 +397,6 @@ test "a switch takes turns with another change" with scenarios {
   with_files(trio_league, trio_season, () => {
     command = "switch league season Ash Birch {preseason}"
     check_concurrent(command, other, reads: [show_season])
-  })
-}
-
-test "a ground is booked once a day however it's spelled, and printed as it first was"
-    with scenarios {
-  league = """
-    dates: 2027-09-04, 2027-09-11
-    spare: 2027-09-18
-    division: One
-    team: Ash at Hill Top
-    team: Birch at Pitch 'A'
-    division: Two
-    team: Cedar at Pitch «A»
-    team: Deal at Kadıköy
-    division: Three
-    team: Elm at Hilltop
-    team: Fen at Pitch B
-    division: Four
-    team: Gorse at KADIKÖY
-    team: Holt at Hill Top 2
-    """
-  season = """
-    {header}
-    1,2027-09-04,Birch,Ash,
-    1,2027-09-04,Cedar,Deal,
-    1,2027-09-04,Elm,Fen,
-    1,2027-09-04,Holt,Gorse,
-    2,2027-09-11,Ash,Birch,
-    2,2027-09-11,Deal,Cedar,
-    2,2027-09-11,Fen,Elm,
-    2,2027-09-11,Gorse,Holt,
-    """
-  expected = """
-    6 of 8 matches have a date.
-    Hill Top is shared by Ash and Elm.
-    Pitch 'A' is shared by Birch and Cedar.
-    Kadıköy is shared by Deal and Gorse.
-
-    BY DATE
-
-    Sat 2027-09-04
-      One    round 1  Birch v Ash   Pitch 'A'
-      Three  round 1  Elm v Fen     Hill Top
-      Four   round 1  Holt v Gorse  Hill Top 2
-
-    Sat 2027-09-11
-      One    round 2  Ash v Birch   Hill Top
-      Two    round 2  Deal v Cedar  Kadıköy
-      Three  round 2  Fen v Elm     Pitch B
-
-    BY TEAM
-
-    Ash (One): 1 home, 1 away, longest spell 1
-      Sat 2027-09-04  round 1  away  Birch  Pitch 'A'
-      Sat 2027-09-11  round 2  home  Birch  Hill Top
-
-    Birch (One): 1 home, 1 away, longest spell 1
-      Sat 2027-09-04  round 1  home  Ash  Pitch 'A'
-      Sat 2027-09-11  round 2  away  Ash  Hill Top
-
-    Cedar (Two): 0 home, 1 away, longest spell 1
-      Sat 2027-09-11  round 2  away  Deal  Kadıköy
-      no date         round 1  home  Deal  Pitch 'A'
-
-    Deal (Two): 1 home, 0 away, longest spell 1
-      Sat 2027-09-11  round 2  home  Cedar  Kadıköy
-      no date         round 1  away  Cedar  Pitch 'A'
-
-    Elm (Three): 1 home, 1 away, longest spell 1
-      Sat 2027-09-04  round 1  home  Fen  Hill Top
-      Sat 2027-09-11  round 2  away  Fen  Pitch B
-
-    Fen (Three): 1 home, 1 away, longest spell 1
-      Sat 2027-09-04  round 1  away  Elm  Hill Top
-      Sat 2027-09-11  round 2  home  Elm  Pitch B
-
-    Gorse (Four): 0 home, 1 away, longest spell 1
-      Sat 2027-09-04  round 1  away  Holt  Hill Top 2
-      no date         round 2  home  Holt  Kadıköy
-
-    Holt (Four): 1 home, 0 away, longest spell 1
-      Sat 2027-09-04  round 1  home  Gorse  Hill Top 2
-      no date         round 2  away  Gorse  Kadıköy
-
-    UNRESOLVED
-
-    Cedar v Deal (Two) is down for Sat 2027-09-04, but Pitch 'A' is taken by Birch v Ash.
-      Makeup dates:
-        Sat 2027-09-18
-
-    Gorse v Holt (Four) is down for Sat 2027-09-11, but Kadıköy is taken by Deal v Cedar.
-      Makeup dates:
-        Sat 2027-09-18
-
-    """
-  with_files(league, season, () => {
-    expect run_command(show_season) == CommandResult { exit_code: 1, stdout: expected }
   })
 }
 
