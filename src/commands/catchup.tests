@@ -4,8 +4,8 @@ import server/scenarios {
 }
 import ../main { changed_rows, refused, with_files }
 import ./samples {
-  header, preseason, show_season, three_teams, trio_league, trio_season, two_divisions, two_teams,
-  wet_league, wet_season,
+  header, preseason, sharing_trio_league, show_season, three_teams, trio_league, trio_season,
+  two_divisions, two_teams, wet_league, wet_season,
 }
 
 test "a wet day's matches are planned, rebooked, and called off again" with scenarios {
@@ -212,6 +212,17 @@ test "a catchup that's refused says why, and leaves the file alone" with scenari
   with_files(wet_league, wet_season, () => {
     expect run_command("catchup {operands} {option}") == refused(message)
     expect read_file("season") == wet_season
+  })
+}
+
+test "with no match waiting, nothing is planned, and a day that has passed is still refused"
+    with scenarios {
+  with_files(sharing_trio_league, trio_season, () => {
+    expect run_command("catchup league season --from 2027-08-31 --save {preseason}")
+      == refused("2027-08-31 has passed")
+    expect run_command("catchup league season {preseason}")
+      == CommandResult { stdout: "Planned 0 of 0. Nothing is saved without --save.\n" }
+    expect read_file("season") == trio_season
   })
 }
 

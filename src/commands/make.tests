@@ -3,7 +3,10 @@ import time { Date }
 import server/scenarios { CommandResult, read_file, run_command, write_file }
 import ../helpers { small_league_text }
 import ../main { refused, with_files }
-import ./samples { pair_league, pair_season, preseason, three_teams, two_divisions, two_teams }
+import ./samples {
+  pair_league, pair_season, preseason, sharing_trio_league, three_teams, trio_season, two_divisions,
+  two_teams,
+}
 
 test "make prints the season by date and by team" with scenarios {
   expected = """
@@ -67,12 +70,27 @@ test "a saved season is shown as it was made, and is never overwritten" with sce
   })
 }
 
+test "a season file that make didn't write is left alone too" with scenarios {
+  with_files(sharing_trio_league, trio_season, () => {
+    expect run_command("make league --save season {preseason}")
+      == refused("season already exists. Choose another name, or remove it first")
+    expect read_file("season") == trio_season
+  })
+}
+
 test "a bad league file is refused" with scenarios {
   with_files(pair_league, () => {
     expect run_command("make other") == refused("other: no such file or folder")
     write_file("other", small_league_text(below: "team: Fir"))
     expect run_command("make other") == refused("other, line 12: expected team: NAME at GROUND")
     expect run_command("--help").stdout.contains("usage")
+  })
+}
+
+test "a ground whose name has no letter or digit is refused" with scenarios {
+  with_files(sharing_trio_league.replace("Cedar at Mill Lane", "Cedar at ???"), () => {
+    expect run_command("make league {preseason}")
+      == refused("league, line 6: \"???\" has no letter or digit, so it can't be a name")
   })
 }
 

@@ -1,7 +1,10 @@
 // Tests of `rebook`.
 import server/scenarios { CommandResult, check_concurrent, read_file, run_command }
 import ../main { refused, with_files }
-import ./samples { header, pair_league, pair_season, preseason, show_season, two_teams }
+import ./samples {
+  header, pair_league, pair_season, preseason, sharing_trio_league, show_season, trio_season,
+  two_teams,
+}
 
 test "rest narrows the makeup dates that are listed, and rebook ignores it" with scenarios {
   league = """
@@ -79,6 +82,14 @@ test "a rebooking that's refused says why, and leaves the file alone" with scena
     before = read_file("season")
     expect run_command(command) == refused(message)
     expect read_file("season") == before
+  })
+}
+
+test "a match that has a date can't be moved to a free one" with scenarios {
+  with_files(sharing_trio_league, trio_season, () => {
+    expect run_command("rebook league season Ash Birch 2027-10-16 {preseason}")
+      == refused("Ash v Birch is already on Sat 2027-09-18. To move it, postpone it first")
+    expect read_file("season") == trio_season
   })
 }
 

@@ -58,6 +58,16 @@ pub const trio_season = """
 
   """
 
+// This suits trio_season too, but Cedar shares Ash's ground, and Birch's is closed for a day.
+pub const sharing_trio_league = """
+  dates: 2027-09-04 to 2027-10-09 weekly
+  spare: 2027-10-16, 2027-10-23
+  {two_teams}
+  team: Cedar at Mill Lane
+  closed: The Rec on 2027-09-18
+
+  """
+
 // Ash and Deal share a ground.
 pub const wet_league = """
   dates: 2027-09-04 to 2027-10-09 weekly

@@ -1,7 +1,7 @@
 // Tests of `show`, mostly on seasons that an edit to one of the files has spoiled.
 import server/scenarios { CommandResult, run_command }
 import ../main { refused, with_files }
-import ./samples { header, pair_league, pair_season, show_season }
+import ./samples { header, pair_league, pair_season, sharing_trio_league, show_season, trio_season }
 
 test "show lists what later edits have spoiled" with scenarios {
   (line, complaint) = each(
@@ -25,6 +25,80 @@ test "show lists byes that an edit has made unequal" with scenarios {
   with_files(pair_league, pair_season + "3,,Ash,,bye", () => {
     shown = run_command("show league season")
     expect shown.exit_code == 1 and shown.stdout.ends_with("the same number of byes.\n")
+  })
+}
+
+test "a match with no date, a derby on the wrong day and unequal byes are all listed"
+    with scenarios {
+  league = sharing_trio_league + "closed: The Rec on 2027-10-09\nderby: Cedar v Ash on 2027-10-16"
+  season = trio_season
+    .replace("6,2027-10-09,Birch,Ash,", "6,,Birch,Ash,")
+    .replace("6,2027-10-09,Cedar,,bye\n", "")
+  expected = """
+    5 of 6 matches have a date.
+    Mill Lane is shared by Ash and Cedar.
+
+    BY DATE
+
+    Sat 2027-09-04
+      One  round 1  Birch v Cedar  The Rec
+      One  round 1  Bye: Ash
+
+    Sat 2027-09-11
+      One  round 2  Cedar v Ash  Mill Lane
+      One  round 2  Bye: Birch
+
+    Sat 2027-09-18
+      One  round 3  Ash v Birch  Mill Lane
+      One  round 3  Bye: Cedar
+
+    Sat 2027-09-25
+      One  round 4  Cedar v Birch  Mill Lane
+      One  round 4  Bye: Ash
+
+    Sat 2027-10-02
+      One  round 5  Ash v Cedar  Mill Lane
+      One  round 5  Bye: Birch
+
+    BY TEAM
+
+    Ash (One): 2 home, 1 away, 2 byes, longest spell 2
+      Sat 2027-09-04  round 1  bye
+      Sat 2027-09-11  round 2  away  Cedar  Mill Lane
+      Sat 2027-09-18  round 3  home  Birch  Mill Lane
+      Sat 2027-09-25  round 4  bye
+      Sat 2027-10-02  round 5  home  Cedar  Mill Lane
+      no date         round 6  away  Birch  The Rec
+
+    Birch (One): 1 home, 2 away, 2 byes, longest spell 2
+      Sat 2027-09-04  round 1  home  Cedar  The Rec
+      Sat 2027-09-11  round 2  bye
+      Sat 2027-09-18  round 3  away  Ash    Mill Lane
+      Sat 2027-09-25  round 4  away  Cedar  Mill Lane
+      Sat 2027-10-02  round 5  bye
+      no date         round 6  home  Ash    The Rec
+
+    Cedar (One): 2 home, 2 away, 1 bye, longest spell 2
+      Sat 2027-09-04  round 1  away  Birch  The Rec
+      Sat 2027-09-11  round 2  home  Ash    Mill Lane
+      Sat 2027-09-18  round 3  bye
+      Sat 2027-09-25  round 4  home  Birch  Mill Lane
+      Sat 2027-10-02  round 5  away  Ash    Mill Lane
+
+    UNRESOLVED
+
+    Birch v Ash (One) has no date.
+      Both teams are free on Sat 2027-10-09, but The Rec is closed.
+      Makeup dates:
+        Sat 2027-10-16, Sat 2027-10-23
+
+    Cedar v Ash (One) is on Sat 2027-09-11, but its "derby:" line says 2027-10-16.
+
+    The teams in One don't all have the same number of byes.
+
+    """
+  with_files(league, season, () => {
+    expect run_command(show_season) == CommandResult { exit_code: 1, stdout: expected }
   })
 }
 

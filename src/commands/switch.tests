@@ -3,7 +3,9 @@ import server/scenarios {
   CommandResult, check_all_or_nothing, check_concurrent, read_file, run_command,
 }
 import ../main { refused, with_files }
-import ./samples { header, pair_league, preseason, show_season, trio_league, trio_season }
+import ./samples {
+  header, pair_league, preseason, sharing_trio_league, show_season, trio_league, trio_season,
+}
 
 test "a match is switched from a closed ground on the day, and its return too" with scenarios {
   switched = """
@@ -116,6 +118,14 @@ test "a switch is refused whole if either match can't be played on its new date"
   with_files(trio_league + lines, trio_season + row, () => {
     expect run_command("switch league season Ash Birch {preseason}") == refused(message)
     expect read_file("season") == trio_season + row
+  })
+}
+
+test "a match isn't switched from an open ground to a closed one" with scenarios {
+  with_files(sharing_trio_league, trio_season, () => {
+    expect run_command("switch league season Ash Birch {preseason}")
+      == refused("Birch v Ash can't be on Sat 2027-09-18: The Rec is closed")
+    expect read_file("season") == trio_season
   })
 }
 

@@ -3,7 +3,9 @@ import server/scenarios {
   CommandResult, check_all_or_nothing, check_concurrent, read_file, run_command,
 }
 import ../main { changed_rows, refused, with_files }
-import ./samples { preseason, show_season, wet_league, wet_season }
+import ./samples {
+  preseason, sharing_trio_league, show_season, trio_season, wet_league, wet_season,
+}
 
 test "washout calls off a day's matches in league order, past or future" with scenarios {
   expected = """
@@ -47,6 +49,14 @@ test "a washout that's refused says why, and leaves the file alone" with scenari
   with_files(wet_league, wet_season, () => {
     expect run_command("washout league season {operands} {preseason}") == refused(message)
     expect read_file("season") == wet_season
+  })
+}
+
+test "a ground that the league doesn't have is refused, whatever is on that day" with scenarios {
+  with_files(sharing_trio_league, trio_season, () => {
+    expect run_command("washout league season 2027-09-18 --ground Seaside {preseason}")
+      == refused("no team plays at Seaside")
+    expect read_file("season") == trio_season
   })
 }
 
