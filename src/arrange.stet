@@ -1,8 +1,18 @@
 // Rearranges the timetables to remove clashes and shorten spells, by simulated annealing.
 import random { Rng }
+import time { Date }
 import ./draw { Round, Seat }
-import ./scoring { Score, Scorer }
+import ./league { Fixture, League }
+import ./scoring { Score, Scorer, Strays }
 import ./timetable { Calendar, Day, Timetable }
+
+// What a search does with the playing days that no round has. There may be none. Otherwise it can
+// keep the even spread, which leaves those days to strays, or it can move whole rounds to them.
+pub table Tactic | moves_rounds: Bool | strays: Strays {
+  no_spare_days  | false              | :go_anywhere
+  keep_spread    | false              | :stay_near
+  move_rounds    | true               | :go_anywhere
+}
 
 type Move =
   | swap_teams(Seat, Seat)
@@ -10,6 +20,8 @@ type Move =
   | swap_rounds(Round, Round)
   | swap_games(Seat, Round, Round)
   | trade_day(given_up: Day, taken: Day)
+
+fn Tactic.allows(self, move: Move) -> Bool { @moves_rounds or move is not :trade_day(_, _) }
 
 // Seating keeps the circle method's pattern of home and away, which is hard to get back once it's
 // lost. Reshaping then breaks that pattern where it pays. Over a stage, the temperature falls and
@@ -27,20 +39,26 @@ const attempt_count = 4
 // takes long enough that more of them would keep the secretary waiting for minutes.
 const max_moves_per_team = 24
 
-type Search { timetables: List<Timetable>, scorer: Scorer }
+type Search { timetables: List<Timetable>, tactic: Tactic, scorer: Scorer }
 type Attempt { best: Search, rng: Rng }
 
-// The result never scores worse than the timetables that were given. If the scorer is pinned,
-// each round keeps its day.
+// The result never scores worse than the timetables that were given.
 pub fn arrange(
   timetables: [Timetable],
-  scorer: Scorer,
+  league: League,
+  derbies: Map<Fixture, Date>,
   calendar: Calendar,
+  tactic: Tactic,
   seed: Int,
 ) -> List<Timetable> {
   claim have_same_teams(result, timetables)
 
-  var start = Search { timetables, scorer }
+  var start = Search {
+    timetables,
+    tactic,
+    scorer: Scorer(league, derbies, calendar, tactic.strays),
+  }
+
   for timetable in timetables { start.scorer.update(timetable, all_seats(timetable)) }
 
   var attempts =
@@ -77,7 +95,7 @@ fn Search.anneal(edit self, stage: Stage, calendar: Calendar, edit rng: Rng) {
     for edit timetable in @timetables {
       for _ in 0..timetable.teams.size * min(timetable.draw.round_count(), max_moves_per_team) {
         move = random_move(timetable, stage, calendar, edit rng) else continue
-        if move is :trade_day(_, _) and @scorer.is_pinned { continue }
+        if not @tactic.allows(move) { continue }
         before = @scorer.total
         seats = apply(edit timetable, move)
         @scorer.update(timetable, seats)

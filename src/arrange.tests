@@ -1,10 +1,9 @@
-import time { Date }
 import ./helpers { Sketch }
-import ./league { Fixture, League, TeamId }
+import ./league { TeamId }
 import ./season { Season }
 
-fn scored_afresh(league: League, timetables: [Timetable], is_pinned: Bool) -> Scorer {
-  var scorer = Scorer(league, league.derbies, Calendar(league), is_pinned)
+fn scored_afresh(league: League, timetables: [Timetable], strays: Strays) -> Scorer {
+  var scorer = Scorer(league, league.derbies, Calendar(league), strays)
   for timetable in timetables { scorer.update(timetable, all_seats(timetable)) }
   scorer
 }
@@ -12,12 +11,12 @@ fn scored_afresh(league: League, timetables: [Timetable], is_pinned: Bool) -> Sc
 test "the running score stays right as moves are made and undone" (
   sketch: Sketch,
   seed: u8,
-  is_pinned: Bool,
+  strays: Strays,
 ) {
   league = sketch.league()
   calendar = Calendar(league)
   var timetables = List.filled_by(2, id => Timetable(league, id, calendar))
-  var scorer = scored_afresh(league, timetables, is_pinned), rng = random.new(seed)
+  var scorer = scored_afresh(league, timetables, strays), rng = random.new(seed)
   for _ in 0..40 {
     edit timetable = timetables[rng.below(2)]
     move = random_move(timetable, :reshaping, calendar, edit rng) else continue
@@ -28,25 +27,24 @@ test "the running score stays right as moves are made and undone" (
       scorer.undo(timetable, seats)
     }
 
-    expect scorer.total == scored_afresh(league, timetables, is_pinned).total
+    expect scorer.total == scored_afresh(league, timetables, strays).total
   }
 }
 
 test "the score agrees with a plain count of clashes and spells" (
   sketch: Sketch,
   seed: u16,
-  is_pinned: Bool,
+  strays: Strays,
 ) {
   league = with_playable_derbies(sketch.league())
   timetables = shuffled(league, seed)
-  expect scored_afresh(league, timetables, is_pinned).total
-    == plain_score(league, timetables, is_pinned)
+  expect scored_afresh(league, timetables, strays).total == plain_score(league, timetables, strays)
 }
 
 test "there's no clash just when each match can have its round's date, and each bye is free" (
   sketch: Sketch,
   seed: u16,
-  is_pinned: Bool,
+  strays: Strays,
 ) {
   league = with_playable_derbies(sketch.league())
   timetables = shuffled(league, seed)
@@ -63,25 +61,25 @@ test "there's no clash just when each match can have its round's date, and each 
     }
   }
 
-  expect (scored_afresh(league, timetables, is_pinned).total.clashes == 0) == all_fit
+  expect (scored_afresh(league, timetables, strays).total.clashes == 0) == all_fit
 }
 
 test "rearranging never adds a clash, and adds strain only to remove one" (
   sketch: Sketch,
   seed: u16,
-  is_pinned: Bool,
+  tactic: Tactic,
 ) {
   league = with_playable_derbies(sketch.league())
   calendar = Calendar(league)
   drawn = List.filled_by(2, id => Timetable(league, id, calendar))
-  arranged = arrange(drawn, Scorer(league, league.derbies, calendar, is_pinned), calendar, seed)
+  arranged = arrange(drawn, league, league.derbies, calendar, tactic, seed)
   (before, after) =
-    (plain_score(league, drawn, is_pinned), plain_score(league, arranged, is_pinned))
+    (plain_score(league, drawn, tactic.strays), plain_score(league, arranged, tactic.strays))
   expect (after.clashes, after.strain) <= (before.clashes, before.strain)
 
   // Nor can it have lost clashes by leaving rounds without a date.
   for division, timetable in arranged {
-    expect not is_pinned or timetable.days == drawn[division].days
+    expect tactic is :move_rounds or timetable.days == drawn[division].days
     expect timetable.days.size == drawn[division].days.size
     expect timetable.days == calendar.playing_days.filter(day => timetable.days.has(day))
   }
@@ -143,7 +141,7 @@ fn slots(league: League, timetables: [Timetable]) -> List<Slot> {
 }
 
 // A slow model of the Scorer, which counts everything afresh and shares none of its code.
-fn plain_score(league: League, timetables: [Timetable], is_pinned: Bool) -> Score {
+fn plain_score(league: League, timetables: [Timetable], strays: Strays) -> Score {
   all_slots = slots(league, timetables)
   var clashes = 0, strain = 0, hosted = Map<(Size, Date), Int>()
   for id, team in league.teams {
@@ -156,13 +154,13 @@ fn plain_score(league: League, timetables: [Timetable], is_pinned: Bool) -> Scor
       if derbies.first_where(derby => derby.key == slot.fixture) is some(derby) {
         if derby.value != date { strain += 2 }
         nearer = plain_nearer_rounds(league, own, date, derby.value)
-        if is_pinned and nearer > 0 { strain += 2 + nearer }
+        if strays is :stay_near and nearer > 0 { strain += 2 + nearer }
       } else if derbies.any(derby => derby.value == date) {
         clashes += 1
       } else if slot.fixture is some(fixture) {
         if league.absences.has((fixture.home, date)) or league.absences.has((fixture.away, date)) {
           if fixture.home == id { clashes += 1 }
-          if is_pinned { moved.push((date, fixture.home == id)) }
+          if strays is :stay_near { moved.push((date, fixture.home == id)) }
         } else {
           matches.push((date, fixture.home == id))
         }

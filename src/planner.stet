@@ -1,10 +1,9 @@
 // Builds a new season.
 import time { Date }
-import ./arrange { arrange }
+import ./arrange { Tactic, arrange }
 import ./draw { Round }
 import ./league { Fixture, League }
 import ./overflow { Wish }
-import ./scoring { Scorer }
 import ./season { Rounds, Season, are_apart, have_four_teams, is_allowed }
 import ./timetable { Calendar, Timetable }
 
@@ -42,18 +41,19 @@ pub fn plan(league: League, seed: Int = 1) -> Season {
   drawn = List.filled_by(league.divisions.size, id => Timetable(league, id, calendar))
   derbies = playable_derbies(derbies_only)
 
-  // With days to spare, the rounds are first pinned to their even spread, and then let go.
-  is_pinned = drawn.any(timetable => timetable.days.size < calendar.playing_days.size)
-  even = arrange(drawn, Scorer(league, derbies, calendar, is_pinned), calendar, seed)
+  // With days to spare, the rounds first keep their even spread, and only move if that falls short.
+  has_spare_days = drawn.any(timetable => timetable.days.size < calendar.playing_days.size)
+  tactic: Tactic = if has_spare_days { :keep_spread } else { :no_spare_days }
+  even = arrange(drawn, league, derbies, calendar, tactic, seed)
   var best = book_rounds(derbies_only, even, calendar)
-  if is_pinned and not is_flawless(best.season) {
-    loose = arrange(drawn, Scorer(league, derbies, calendar, is_pinned: false), calendar, seed)
-    best = better_of(best, book_rounds(derbies_only, loose, calendar))
+  if has_spare_days and not is_good_enough(best.season) {
+    moved = arrange(drawn, league, derbies, calendar, :move_rounds, seed)
+    best = better_of(best, book_rounds(derbies_only, moved, calendar))
   }
 
   // The search only sees the rounds' own dates. So in a crowded season, the opening draw may end up
   // with more matches fitted in, or with shorter spells.
-  if not is_flawless(best.season) {
+  if not is_good_enough(best.season) {
     best = better_of(best, book_rounds(derbies_only, drawn, calendar))
   }
 
@@ -84,8 +84,9 @@ fn better_of(take first: Candidate, take second: Candidate) -> Candidate {
   if second.flaws() < first.flaws() { second } else { first }
 }
 
-// Every match but a derby has a date, and nobody has three in a row at home or away.
-fn is_flawless(season: Season) -> Bool {
+// Whether to stop looking for a better season: every match but a derby has a date, and nobody has
+// three in a row. It may still have Flaws, if a derby can't be played or its rounds have moved.
+fn is_good_enough(season: Season) -> Bool {
   season.missing().all(fixture => season.league.derbies.has(fixture))
     and excess_spells(season).all(excess => excess == 0)
 }

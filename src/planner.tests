@@ -336,7 +336,7 @@ test "the opening draw's even spread wins a tie with rounds that have moved" {
   expect season.statuses == unarranged(league).statuses
 }
 
-// Four to six teams, two to a ground, with so much in the way that a season is seldom flawless.
+// Four to six teams, two to a ground, with so much in the way that a season is seldom good enough.
 fn awkward_league(seed: Int) -> League {
   var rng = random.new(seed)
   team_count = 4 + rng.below(3)
@@ -365,12 +365,16 @@ fn seasons_found(league: League, seed: Int) -> List<Ranked> {
   derbies = playable_derbies(derbies_only)
   drawn = List.filled_by(league.divisions.size, id => Timetable(league, id, calendar))
   has_spare_days = drawn.any(timetable => timetable.days != calendar.playing_days)
-  pinnings: List<Bool?> = if has_spare_days { [true, false, none] } else { [false, none] }
+  tactics: List<Tactic?> = if has_spare_days {
+    [:keep_spread, :move_rounds, none]
+  } else {
+    [:no_spare_days, none]
+  }
+
   var found = List<Ranked>()
-  for pinning in pinnings {
-    timetables = match pinning {
-      some(is_pinned) =>
-        arrange(drawn, Scorer(league, derbies, calendar, is_pinned), calendar, seed)
+  for choice in tactics {
+    timetables = match choice {
+      some(tactic) => arrange(drawn, league, derbies, calendar, tactic, seed)
       none => drawn
     }
 

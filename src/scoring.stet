@@ -21,6 +21,10 @@ table spell_strain(position: Int) -> Int {
   else => 8 * (position - 2)
 }
 
+// A stray is a match that's played apart from its round, because it's a derby or has to move. It
+// can only be counted on to stay near that round if the days in between are kept free.
+pub type Strays = stay_near | go_anywhere
+
 data Derby { day: Day, opponent: TeamId, is_home: Bool }
 
 // A day on which a team plays, or near which it does if the match has to move.
@@ -42,16 +46,14 @@ pub type Scorer {
   // By ground and day, how many more matches it can hold. It's negative if there are clashes.
   room: List<List<Int>>,
   absentees: List<List<TeamId>>,  // By day, the teams that are unavailable.
-  // The rounds keep their days, though there are more to spare. So a match that can't have its
-  // round's day is played on one nearby.
-  pub readonly is_pinned: Bool,
+  strays: Strays,
 }
 
 pub fn Scorer.new(
   league: League,
   derbies: Map<Fixture, Date>,
   calendar: Calendar,
-  is_pinned: Bool,
+  strays: Strays,
 ) -> Scorer {
   var teams = league.teams.map(team => TeamSheet { ground: team.ground })
   for fixture, date in derbies {
@@ -66,7 +68,7 @@ pub fn Scorer.new(
 
   everyone: List<TeamId> = List.filled_by(league.teams.size, team => team)
   absentees = calendar.dates.map(date => everyone.filter(team => league.is_unavailable(team, date)))
-  Scorer { teams, room, absentees, is_pinned }
+  Scorer { teams, room, absentees, strays }
 }
 
 // Takes account of a change to these seats' games.
@@ -74,7 +76,7 @@ pub fn Scorer.update(edit self, timetable: Timetable, seats: [Seat]) {
   for seat in seats {
     team = timetable.teams[seat]
     edit sheet = @teams[team]
-    sheet.previous.rewrite(timetable, seat, sheet.derbies, @absentees, @is_pinned)
+    sheet.previous.rewrite(timetable, seat, sheet.derbies, @absentees, @strays)
     @exchange_diaries(team)
   }
 }
@@ -110,7 +112,7 @@ fn Diary.rewrite(
   seat: Seat,
   derbies: [Derby],
   absentees: [List<TeamId>],
-  is_pinned: Bool,
+  strays: Strays,
 ) {
   @outings.clear()
   @score = Score { strain: return_strain(timetable, seat) }
@@ -121,7 +123,7 @@ fn Diary.rewrite(
     if derbies.first_where(d => d.opponent == opponent and d.is_home == game.is_home)
         is some(derby) {
       if derby.day != day { @score.strain += stray_derby_strain }
-      if is_pinned { @score.strain += far_derby_strain(timetable, day, derby) }
+      if strays is :stay_near { @score.strain += far_derby_strain(timetable, day, derby) }
     } else if derbies.any(d => d.day == day) {
       @score.clashes += 1
     } else if opponent is some(other) {
@@ -131,7 +133,7 @@ fn Diary.rewrite(
       if has_to_move and game.is_home { @score.clashes += 1 }
 
       // It can only stay near its round if that makes no long spell, so it counts towards them.
-      if is_pinned or not has_to_move {
+      if strays is :stay_near or not has_to_move {
         @outings.push(Outing { day, is_home: game.is_home, has_to_move })
       }
     }
