@@ -15,7 +15,7 @@ const quick_return_strain = 2  // For each round by which a return match comes t
 const stray_derby_strain = 2   // A derby is played apart from the rest of its round.
 
 // What a match adds by being this far into a spell at home or away.
-table spell_strain(position: Int) -> Int {
+table strain_in_spell(position: Int) -> Int {
   1    => 0
   2    => 1
   else => 8 * (position - 2)
@@ -116,38 +116,80 @@ fn Diary.rewrite(
 ) {
   @outings.clear()
   @score = Score { strain: return_strain(timetable, seat) }
-  games = timetable.draw.games[seat]
+  (team, games) = (timetable.teams[seat], timetable.draw.games[seat])
   for round, day in timetable.days {
-    game = games[round]
-    opponent = timetable.teams.get(game.opponent)
-    if derbies.first_where(d => d.opponent == opponent and d.is_home == game.is_home)
-        is some(derby) {
-      if derby.day != day { @score.strain += stray_derby_strain }
-      if strays is :stay_near { @score.strain += far_derby_strain(timetable, day, derby) }
-    } else if derbies.any(d => d.day == day) {
-      @score.clashes += 1
-    } else if opponent is some(other) {
-      has_to_move = absentees[day].any(team => team == other or team == timetable.teams[seat])
-
-      // It's one match to move, even if both teams are unavailable.
-      if has_to_move and game.is_home { @score.clashes += 1 }
-
-      // It can only stay near its round if that makes no long spell, so it counts towards them.
-      if strays is :stay_near or not has_to_move {
-        @outings.push(Outing { day, is_home: game.is_home, has_to_move })
-      }
+    is_home = games[round].is_home
+    opponent = timetable.teams.get(games[round].opponent)
+    match engagement(team, opponent, is_home, day, derbies, absentees) {
+      :derby(derby) => @score.strain += derby_strain(timetable, day, derby, strays)
+      :displaced_by_derby => @score.clashes += 1
+      :bye => {}
+      :playable => @outings.push(Outing { day, is_home })
+      :unplayable => @add_match_to_move(day, is_home, strays)
     }
   }
 
+  @add_derbies(derbies)
+  @score.strain += spells_strain(@outings)
+}
+
+// What a round has for one team.
+type Engagement =
+  | derby(Derby)        // It's played on its own day, whatever the round's is.
+  | displaced_by_derby  // The team has a derby on this round's day, in place of its match or bye.
+  | bye
+  | playable
+  | unplayable  // One of the teams is unavailable.
+
+fn engagement(
+  team: TeamId,
+  opponent: TeamId?,
+  is_home: Bool,
+  day: Day,
+  derbies: [Derby],
+  absentees: [List<TeamId>],
+) -> Engagement {
+  if derbies.first_where(d => d.opponent == opponent and d.is_home == is_home) is some(derby) {
+    return :derby(derby)
+  }
+
+  if derbies.any(derby => derby.day == day) { return :displaced_by_derby }
+  if opponent is none { return :bye }
+  if absentees[day].any(id => id == team or id == opponent) { :unplayable } else { :playable }
+}
+
+fn Diary.add_match_to_move(edit self, day: Day, is_home: Bool, strays: Strays) {
+  // Only the home team counts it, since it's one match to move.
+  if is_home { @score.clashes += 1 }
+
+  // It can only stay near its round if that makes no long spell, so it counts towards them.
+  if strays is :stay_near { @outings.push(Outing { day, is_home, has_to_move: true }) }
+}
+
+// The outings stay in order of day.
+fn Diary.add_derbies(edit self, derbies: [Derby]) {
   for derby in derbies {
     at = @outings.partition_point(outing => outing.day < derby.day)
     @outings.insert(at, Outing { day: derby.day, is_home: derby.is_home })
   }
+}
 
-  var position = 0
-  for at, outing in @outings {
-    position = if at > 0 and @outings[at - 1].is_home == outing.is_home { position + 1 } else { 1 }
-    @score.strain += spell_strain(position)
+fn spells_strain(outings: [Outing]) -> Int {
+  var strain = 0, position = 0
+  for at, outing in outings {
+    position = if at > 0 and outings[at - 1].is_home == outing.is_home { position + 1 } else { 1 }
+    strain += strain_in_spell(position)
+  }
+
+  strain
+}
+
+// `own` is the day of the derby's round.
+fn derby_strain(timetable: Timetable, own: Day, derby: Derby, strays: Strays) -> Int {
+  if own == derby.day { return 0 }
+  match strays {
+    :stay_near => stray_derby_strain + far_derby_strain(timetable, own, derby)
+    :go_anywhere => stray_derby_strain
   }
 }
 
