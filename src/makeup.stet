@@ -192,7 +192,9 @@ pub fn dates_for(season: Season, fixture: Fixture, today: Date) -> List<Date> {
     if season.statuses.get(fixture) == :postponed(date) { continue }
     if season.ban(fixture, date) is not none { continue }
     number = date.day_number()
-    if commitments.all(held => (held.day - number).abs() > held.rest) { dates.push(date) }
+    if commitments.all(held => not held.conflict.is_too_close(held.day, number)) {
+      dates.push(date)
+    }
   }
 
   dates.sorted()

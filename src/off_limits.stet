@@ -1,5 +1,6 @@
 // The makeup dates that a plan has to leave alone, though the secretary may book them herself.
 import time { Date }
+import ./conflict
 import ./league { Fixture, GroundId, League }
 import ./season { Season, are_apart, clear_days, have_four_teams }
 
@@ -114,11 +115,8 @@ pub fn OffLimits.has(self, league: League, fixture: Fixture, date: Date) -> Bool
   ground = league.ground_of(fixture)
   if @lost_everywhere.has(date) or @lost_at.has((ground, date)) { return true }
   for derby, day in @held_days {
-    if derby.shares_team_with(fixture) {
-      if (day.day_number() - date.day_number()).abs() <= league.rest { return true }
-    } else if day == date and league.ground_of(derby) == ground {
-      return true
-    }
+    apart = conflict.between(league, fixture, derby) else continue
+    if apart.is_too_close(day.day_number(), date.day_number()) { return true }
   }
 
   false

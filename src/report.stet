@@ -293,7 +293,7 @@ fn causes(season: Season, fixture: Fixture) -> Text {
   // These are the dates that the secretary could rescue by finding another ground.
   var idle = league.playing_dates.difference(league.blocked_dates)
   for other, status in season.statuses {
-    if not other.involves(fixture.home) and not other.involves(fixture.away) { continue }
+    if not other.shares_team_with(fixture) { continue }
     if status.held_date() is some(date) { _ = idle.swap_remove(date) }
   }
 
@@ -310,16 +310,9 @@ fn causes(season: Season, fixture: Fixture) -> Text {
 
 // The end of a sentence about a date. It's empty if the match could be played then.
 fn but_clause(season: Season, fixture: Fixture, date: Date) -> Text {
-  obstacle = season.obstacle(fixture, date) else return ""
-  var obstacles: List<Obstacle> = [obstacle]
-
   // Every match in the way is named, since moving just one of them wouldn't free the date.
-  if obstacle is :team_busy(_) | :ground_taken(_) {
-    obstacles = season.rivals(fixture, date).map(other => {
-      if other.shares_team_with(fixture) { Obstacle.team_busy(other) } else { :ground_taken(other) }
-    })
-  }
-
+  obstacles = season.obstacles(fixture, date)
+  if obstacles.is_empty() { return "" }
   reasons = obstacles.map(reason => obstacle_text(season.league, fixture, reason))
   ", but {reasons.join(", and ")}"
 }

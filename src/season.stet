@@ -1,8 +1,9 @@
 // The calendar of matches. Every date that's printed or saved was booked here, so this module's
 // claims hold whatever the planner proposes and whatever a file says.
 import time { Date, DayNumber }
+import ./conflict { Conflict }
 import ./draw { Round }
-import ./league { Fixture, League, RestDays, TeamId }
+import ./league { Fixture, League, TeamId }
 
 // A fixture that has never had a date has no status.
 pub type Status =
@@ -132,26 +133,24 @@ pub fn Season.is_playing(self, team: TeamId, date: Date) -> Bool {
   @statuses.any((fixture, status) => fixture.involves(team) and status.held_date() == date)
 }
 
-// The day of another match, and the clear days that a makeup needs from it.
-pub data Commitment { day: DayNumber, rest: RestDays }
+// The day of another match, and what keeps a makeup apart from it.
+pub data Commitment { day: DayNumber, conflict: Conflict }
 
 // What the fixture's teams and its ground are down for, apart from the fixture itself.
 pub fn Season.commitments(self, fixture: Fixture) -> List<Commitment> {
   claim every date: Date {
     (@is_free(fixture, date) and @leaves_rest(fixture, date))
-      == (is_allowed(@league, fixture, date)
-        and every held in result { clear_days(held.day, date.day_number()) >= held.rest })
+      == (is_allowed(@league, fixture, date) and every held in result {
+        clear_days(held.day, date.day_number()) >= held.conflict.rest
+      })
   }
 
   var found = List<Commitment>()
   for other, status in @statuses {
     if other == fixture { continue }
     date = status.held_date() else continue
-    if other.shares_team_with(fixture) {
-      found.push(Commitment { day: date.day_number(), rest: @league.rest })
-    } else if @league.ground_of(other) == @league.ground_of(fixture) {
-      found.push(Commitment { day: date.day_number(), rest: 0 })
-    }
+    apart = conflict.between(@league, fixture, other) else continue
+    found.push(Commitment { day: date.day_number(), conflict: apart })
   }
 
   found
@@ -176,7 +175,7 @@ pub spec fn Season.keeps_days_off(self) -> Bool {
   every bye in @rounds.byes { @is_day_off(bye) }
 }
 
-// Returns why the fixture can't be played on that date, or none if it can.
+// Returns a reason why the fixture can't be played on that date, or none if it can.
 pub fn Season.obstacle(self, fixture: Fixture, date: Date) -> Obstacle? {
   claim (result is none) == @is_free(fixture, date)
 
@@ -197,14 +196,32 @@ pub fn Season.obstacle(self, fixture: Fixture, date: Date) -> Obstacle? {
 
   if @ban(fixture, date) is some(reason) { return reason }
 
-  ground = @league.ground_of(fixture)
   for other, status in @statuses {
     if status.held_date() != date or other == fixture { continue }
-    if other.involves(fixture.home) or other.involves(fixture.away) { return :team_busy(other) }
-    if @league.ground_of(other) == ground { return :ground_taken(other) }
+    if same_day_obstacle(@league, fixture, other) is some(reason) { return reason }
   }
 
   none
+}
+
+// The same, but where other matches are in the way, it gives them all, in league order.
+pub fn Season.obstacles(self, fixture: Fixture, date: Date) -> List<Obstacle> {
+  if @ban(fixture, date) is some(reason) { return [reason] }
+
+  var others = List<Fixture>()
+  for other, status in @statuses {
+    if status.held_date() == date and other != fixture { others.push(other) }
+  }
+
+  others.sort_by(other => (other.home, other.away))
+  others.filter_map(other => same_day_obstacle(@league, fixture, other))
+}
+
+fn same_day_obstacle(league: League, fixture: Fixture, other: Fixture) -> Obstacle? {
+  match (try conflict.between(league, fixture, other)).shared {
+    :team => :team_busy(other)
+    :ground => :ground_taken(other)
+  }
 }
 
 // Returns why the league file rules that date out, whatever other matches there are.
@@ -215,19 +232,6 @@ pub fn Season.ban(self, fixture: Fixture, date: Date) -> Obstacle? {
   if @league.is_unavailable(fixture.home, date) { return :team_unavailable(fixture.home) }
   if @league.is_unavailable(fixture.away, date) { return :team_unavailable(fixture.away) }
   none
-}
-
-// The other matches that hold one of the fixture's teams, or its ground, on that date.
-pub fn Season.rivals(self, fixture: Fixture, date: Date) -> List<Fixture> {
-  var found = List<Fixture>()
-  for other, status in @statuses {
-    if status.held_date() != date or other == fixture { continue }
-    if other.shares_team_with(fixture) or @league.ground_of(other) == @league.ground_of(fixture) {
-      found.push(other)
-    }
-  }
-
-  found.sorted_by(other => (other.home, other.away))
 }
 
 // Gives the fixture this date in place of any that it had, or fails with the Obstacle.

@@ -53,3 +53,19 @@ test "an unavailable team ranks after a blocked date and a closed ground, and be
   // Its ground is still open to the team that shares it.
   season.book(versus(league, "Ash II", "Elm"), week(2))
 }
+
+test "every match that's in the way is given, in league order, unless the date is ruled out" {
+  league = small_league(below: "closed: The Rec on {week(0)}")
+  booked = [("Ash II", "Elm"), ("Deal", "Birch"), ("Cedar", "Ash")].map(
+    ((home, away)) => versus(league, home, away)
+  )
+  var season = Season(league)
+  for other in booked { season.book(other, week(0)) }
+
+  fixture = versus(league, "Ash", "Birch")
+  expect season.obstacle(fixture, week(0)) == :ground_taken(booked[0])
+  expect season.obstacles(fixture, week(0))
+    == [:team_busy(booked[2]), :team_busy(booked[1]), :ground_taken(booked[0])]
+  expect season.obstacles(fixture.return_match(), week(0)) == [:ground_closed]
+  expect season.obstacles(fixture, week(1)).is_empty()
+}
