@@ -1,22 +1,23 @@
 // Shares out days among matches that compete for teams and grounds.
 import time { DayNumber }
-import ./league { Fixture, GroundId, RestDays }
+import ./conflict { Conflict }
+import ./league { Fixture, League }
 
 // A match, and the days that it could have if it were the only one waiting, earliest first.
-pub data Request { fixture: Fixture, ground: GroundId, days: List<DayNumber> }
+pub data Request { fixture: Fixture, days: List<DayNumber> }
 
 // Up to this many requests, the answer is the best that there is.
 const max_exact = 8
 
-// Another request, whose day has to be more than `reach` days away.
-data Rival { at: Size, reach: Int }
+// Another request, and what keeps the two apart.
+data Rival { at: Size, conflict: Conflict }
 
 // Its lists are all in the order of the queue.
 type Board { requests: List<Request>, rivals: List<List<Rival>>, given: List<DayNumber?> }
 
 // Returns a day, or none, for each request in the queue.
-pub fn allot(queue: [Request], rest: RestDays) -> List<DayNumber?> {
-  var board = Board(queue, rest)
+pub fn allot(queue: [Request], league: League) -> List<DayNumber?> {
+  var board = Board(queue, league)
   if queue.size > max_exact {
     board.fill()
     return board.given
@@ -27,28 +28,24 @@ pub fn allot(queue: [Request], rest: RestDays) -> List<DayNumber?> {
   best
 }
 
-fn Board.new(queue: [Request], rest: RestDays) -> Board {
-  rivals = List.filled_by(queue.size, at => rivals_of(queue, at, rest))
+fn Board.new(queue: [Request], league: League) -> Board {
+  rivals = List.filled_by(queue.size, at => rivals_of(queue, at, league))
   Board { requests: queue, rivals, given: List.filled(queue.size, none) }
 }
 
-// A team needs its rest, but a ground can be used again the next day.
-fn rivals_of(queue: [Request], own: Size, rest: RestDays) -> List<Rival> {
+fn rivals_of(queue: [Request], own: Size, league: League) -> List<Rival> {
   var rivals = List<Rival>()
   for at, other in queue {
     if at == own { continue }
-    if other.fixture.shares_team_with(queue[own].fixture) {
-      rivals.push(Rival { at, reach: rest })
-    } else if other.ground == queue[own].ground {
-      rivals.push(Rival { at, reach: 0 })
-    }
+    apart = conflict.between(league, queue[own].fixture, other.fixture) else continue
+    rivals.push(Rival { at, conflict: apart })
   }
 
   rivals
 }
 
 fn Board.is_in_the_way(self, rival: Rival, day: DayNumber) -> Bool {
-  @given[rival.at] is some(taken) and (taken - day).abs() <= rival.reach
+  @given[rival.at] is some(taken) and rival.conflict.is_too_close(taken, day)
 }
 
 // The first of a request's days that fits with the days that the others have been given.

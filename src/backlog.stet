@@ -29,7 +29,7 @@ pub fn catch_up(edit season: Season, from: Date, today: Date) -> List<Fixture> {
   fixtures = waiting.filter(fixture => not season.league.derbies.has(fixture))
   off_limits = OffLimits(season, today)
   requests = fixtures.map(fixture => request_for(season, fixture, from, off_limits))
-  days = allot(requests, season.league.rest)
+  days = allot(requests, season.league)
 
   for at, fixture in fixtures {
     invariant season.differs_only_among(old season, fixtures)
@@ -156,5 +156,5 @@ fn request_for(season: Season, fixture: Fixture, from: Date, off_limits: OffLimi
   days = makeup.dates_for(season, fixture, from)
     .filter(date => not off_limits.has(season.league, fixture, date))
     .map(date => date.day_number())
-  Request { fixture, ground: season.league.ground_of(fixture), days }
+  Request { fixture, days }
 }

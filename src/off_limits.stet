@@ -1,5 +1,5 @@
 // The makeup dates that a plan has to leave alone, though the secretary may book them herself.
-import time { Date }
+import time { Date, DayNumber }
 import ./conflict
 import ./league { Fixture, GroundId, League }
 import ./season { Season, are_apart, clear_days, have_four_teams }
@@ -8,7 +8,7 @@ import ./season { Season, are_apart, clear_days, have_four_teams }
 pub type OffLimits {
   lost_everywhere: Set<Date>,
   lost_at: Set<(GroundId, Date)>,
-  held_days: Map<Fixture, Date>,
+  held_days: Map<Fixture, DayNumber>,
 }
 
 // A waiting match lost this date, and either it was at this match's ground or no match is still
@@ -90,20 +90,22 @@ pub fn OffLimits.new(season: Season, today: Date) -> OffLimits {
 }
 
 // Each derby is judged alone, so two that clash with each other both hold their days.
-fn held_days(season: Season, today: Date) -> Map<Fixture, Date> {
-  claim every derby, day in result {
-    season.league.derbies.get(derby) == day and holds_day(season, derby, day, today)
+fn held_days(season: Season, today: Date) -> Map<Fixture, DayNumber> {
+  claim every derby, number in result {
+    season.league.derbies.get(derby) is some(day)
+      and day.day_number() == number
+      and holds_day(season, derby, day, today)
   }
 
   claim every derby, day in season.league.derbies {
-    if holds_day(season, derby, day, today) { result.get(derby) == day }
+    if holds_day(season, derby, day, today) { result.get(derby) == day.day_number() }
   }
 
-  var held = Map<Fixture, Date>()
+  var held = Map<Fixture, DayNumber>()
   for derby, day in season.league.derbies {
     status = season.statuses.get(derby)
     if status?.held_date() is not none or status == :postponed(day) { continue }
-    if day >= today and season.obstacle(derby, day) is none { held[derby] = day }
+    if day >= today and season.obstacle(derby, day) is none { held[derby] = day.day_number() }
   }
 
   held
@@ -114,9 +116,11 @@ pub fn OffLimits.has(self, league: League, fixture: Fixture, date: Date) -> Bool
 
   ground = league.ground_of(fixture)
   if @lost_everywhere.has(date) or @lost_at.has((ground, date)) { return true }
+
+  number = date.day_number()
   for derby, day in @held_days {
     apart = conflict.between(league, fixture, derby) else continue
-    if apart.is_too_close(day.day_number(), date.day_number()) { return true }
+    if apart.is_too_close(day, number) { return true }
   }
 
   false
@@ -128,5 +132,7 @@ spec fn OffLimits.is_lost(self, league: League, fixture: Fixture, date: Date) ->
 }
 
 spec fn OffLimits.is_held(self, league: League, fixture: Fixture, date: Date) -> Bool {
-  any derby, day in @held_days { crowds(league, fixture, date, derby, day) }
+  any derby, day in @held_days {
+    crowds(league, fixture, date, derby, Date.from_day_number(day))
+  }
 }

@@ -206,15 +206,18 @@ pub fn Season.obstacle(self, fixture: Fixture, date: Date) -> Obstacle? {
 
 // The same, but where other matches are in the way, it gives them all, in league order.
 pub fn Season.obstacles(self, fixture: Fixture, date: Date) -> List<Obstacle> {
+  claim result.is_empty() == @is_free(fixture, date)
+
   if @ban(fixture, date) is some(reason) { return [reason] }
 
-  var others = List<Fixture>()
+  var found = List<(Fixture, Obstacle)>()
   for other, status in @statuses {
-    if status.held_date() == date and other != fixture { others.push(other) }
+    if status.held_date() != date or other == fixture { continue }
+    if same_day_obstacle(@league, fixture, other) is some(reason) { found.push((other, reason)) }
   }
 
-  others.sort_by(other => (other.home, other.away))
-  others.filter_map(other => same_day_obstacle(@league, fixture, other))
+  found.sort_by(((other, _)) => (other.home, other.away))
+  found.map(((_, reason)) => reason)
 }
 
 fn same_day_obstacle(league: League, fixture: Fixture, other: Fixture) -> Obstacle? {
