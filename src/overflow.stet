@@ -2,6 +2,7 @@
 import time { Date }
 import ./league { Fixture }
 import ./season { Season }
+import ./spells { Appearance }
 
 // A match, with the date of its round if that has one.
 pub data Wish { fixture: Fixture, date: Date? }
@@ -97,16 +98,13 @@ fn candidate_dates(season: Season, wish: Wish) -> List<Date> {
   var dates = season.league.playing_dates.keys().filter(date => not bye_dates.has(date)).sorted()
   if wish.date is some(wanted) { dates.sort_by(date => time.days_between(wanted, date).abs()) }
 
-  (hosts, guests) = (season.venues_of(wish.fixture.home), season.venues_of(wish.fixture.away))
-  dates.sort_by_int(date => excess_spell(hosts, date, true) + excess_spell(guests, date, false))
-  dates
-}
+  hosts = season.appearances_of(wish.fixture.home)
+  guests = season.appearances_of(wish.fixture.away)
+  dates.sort_by_int(date => {
+    at_home = spells.length_with(hosts, Appearance { date, is_home: true })
+    away = spells.length_with(guests, Appearance { date, is_home: false })
+    spells.excess(at_home) + spells.excess(away)
+  })
 
-// How far past two in a row a team would be, with one more match on this date.
-fn excess_spell(venues: [(Date, Bool)], date: Date, is_home: Bool) -> Int {
-  var start = venues.partition_point(venue => venue.0 < date)
-  var end = start
-  while start > 0 and venues[start - 1].1 == is_home { start -= 1 }
-  while end < venues.size and venues[end].1 == is_home { end += 1 }
-  max(end - start + 1 - 2, 0)
+  dates
 }

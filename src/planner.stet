@@ -5,6 +5,7 @@ import ./draw { Round }
 import ./league { Fixture, League }
 import ./overflow { Wish }
 import ./season { Rounds, Season, are_apart, have_four_teams, is_allowed }
+import ./spells
 import ./timetable { Calendar, Timetable }
 
 // The same league and seed always give the same season.
@@ -65,15 +66,15 @@ pub fn plan(league: League, seed: Int = 1) -> Season {
 data Candidate { season: Season, is_even: Bool }
 
 // In order of importance, so the better of two seasons has the lesser flaws.
-data Flaws { missing: Int, excess_spell: Int, teams_with_long_spell: Int, is_uneven: Bool }
+data Flaws { missing: Int, worst_excess: Int, teams_with_long_spell: Int, is_uneven: Bool }
 
 Flaws is Ordered
 
 fn Candidate.flaws(self) -> Flaws {
-  excesses = excess_spells(@season)
+  excesses = excess_by_team(@season)
   Flaws {
     missing: @season.missing().size,
-    excess_spell: excesses.max() else 0,
+    worst_excess: excesses.max() else 0,
     teams_with_long_spell: excesses.count(excess => excess > 0),
     is_uneven: not @is_even,
   }
@@ -88,16 +89,13 @@ fn better_of(take first: Candidate, take second: Candidate) -> Candidate {
 // three in a row. It may still have Flaws, if a derby can't be played or its rounds have moved.
 fn is_good_enough(season: Season) -> Bool {
   season.missing().all(fixture => season.league.derbies.has(fixture))
-    and excess_spells(season).all(excess => excess == 0)
+    and excess_by_team(season).all(excess => excess == 0)
 }
 
-// By team, how far past two in a row its longest spell at home or away goes.
-fn excess_spells(season: Season) -> List<Int> {
+// By team, how many matches too long its longest spell is.
+fn excess_by_team(season: Season) -> List<Int> {
   List.filled_by(season.league.teams.size, team => {
-    venues = season.venues_of(team)
-    var excess = 0
-    for spell in venues.chunks_by(venue => venue.1) { excess = max(excess, spell.size - 2) }
-    excess
+    spells.excess(spells.longest(season.appearances_of(team)))
   })
 }
 

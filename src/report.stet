@@ -6,6 +6,7 @@ import ./draw { Round }
 import ./league { DivisionId, Fixture, League, TeamId }
 import ./makeup { Objection }
 import ./season { Obstacle, Season, is_pairing }
+import ./spells { Appearance }
 
 pub fn whole_season(season: Season, today: Date) -> Text {
   claim result.ends_with(unresolved_section(season, today))
@@ -154,11 +155,11 @@ fn days(season: Season) -> List<Text> {
 }
 
 // A line of a team's card. A bye is neither at home nor away.
-data Outing { date: Date?, round: Round?, is_home: Bool?, details: List<Text> }
+data CardLine { date: Date?, round: Round?, is_home: Bool?, details: List<Text> }
 
-fn outings(season: Season, team: TeamId) -> List<Outing> {
+fn card_lines(season: Season, team: TeamId) -> List<CardLine> {
   league = season.league
-  var found = List<Outing>()
+  var found = List<CardLine>()
   for opponent in league.teams_in(league.teams[team].division) {
     if opponent == team { continue }
     for fixture in [
@@ -167,7 +168,7 @@ fn outings(season: Season, team: TeamId) -> List<Outing> {
     ] {
       is_home = fixture.home == team
       venue = if is_home { "home" } else { "away" }
-      found.push(Outing {
+      found.push(CardLine {
         date: season.date_of(fixture),
         round: season.rounds.by_fixture.get(fixture),
         is_home,
@@ -178,7 +179,7 @@ fn outings(season: Season, team: TeamId) -> List<Outing> {
 
   for bye in season.rounds.byes {
     if bye.team != team { continue }
-    found.push(Outing {
+    found.push(CardLine {
       date: season.day_off(bye),
       round: bye.round,
       is_home: none,
@@ -189,9 +190,9 @@ fn outings(season: Season, team: TeamId) -> List<Outing> {
   // What has no date comes last.
   last = Int.max_value()
   found.sort_by(
-    outing => (
-      outing.date.map(date => Int(date.day_number())) else last,
-      outing.round.map(round => Int(round)) else last,
+    line => (
+      line.date.map(date => Int(date.day_number())) else last,
+      line.round.map(round => Int(round)) else last,
     )
   )
   found
@@ -199,25 +200,19 @@ fn outings(season: Season, team: TeamId) -> List<Outing> {
 
 fn team_card(season: Season, id: TeamId) -> Text {
   team = season.league.teams[id]
-  card = outings(season, id)
-  venues = card.filter(outing => outing.date is not none).filter_map(outing => outing.is_home)
-  home_count = venues.count(is_home => is_home)
-  bye_count = card.count(outing => outing.is_home is none)
+  card = card_lines(season, id)
+  dated = card.filter_map(line => Appearance { date: try line.date, is_home: try line.is_home })
+  home_count = dated.count(each => each.is_home)
+  bye_count = card.count(line => line.is_home is none)
 
   var heading = "{team.name} ({season.league.divisions[team.division]}): "
-  heading += "{home_count} home, {venues.size - home_count} away, "
+  heading += "{home_count} home, {dated.size - home_count} away, "
   if bye_count > 0 { heading += "{bye_count.with_noun("bye", "byes")}, " }
-  heading += "longest spell {longest_spell(venues)}\n"
-  heading + indented_table(card.map(outing => {
-    when: List<Text> = [outing.date.map(date_text) else "no date", round_text(outing.round)]
-    when + outing.details
+  heading += "longest spell {spells.longest(dated)}\n"
+  heading + indented_table(card.map(line => {
+    when: List<Text> = [line.date.map(date_text) else "no date", round_text(line.round)]
+    when + line.details
   }))
-}
-
-fn longest_spell(venues: [Bool]) -> Int {
-  var longest = 0
-  for spell in venues.chunks_by(is_home => is_home) { longest = max(longest, spell.size) }
-  longest
 }
 
 // Says what's wrong with an unresolved match, and when it could be played.

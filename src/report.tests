@@ -211,9 +211,6 @@ fn expected_complaint(season: Season, fixture: Fixture) -> Text? {
   }
 }
 
-expect longest_spell([]) == 0
-expect longest_spell([true, false, false, false, true, true]) == 3
-
 test "a match that's postponed from the last date isn't told that no date is free" {
   league = small_league()
   fixture = versus(league, "Ash", "Birch")

@@ -2,6 +2,7 @@
 import time { Date }
 import ./draw { Seat }
 import ./league { Fixture, GroundId, League, TeamId }
+import ./spells
 import ./timetable { Calendar, Day, Timetable }
 
 // A clash is a match that can't be played on its round's date. Strain is all that's merely
@@ -18,7 +19,7 @@ const stray_derby_strain = 2   // A derby is played apart from the rest of its r
 table strain_in_spell(position: Int) -> Int {
   1    => 0
   2    => 1
-  else => 8 * (position - 2)
+  else => 8 * spells.excess(position)
 }
 
 // A stray is a match that's played apart from its round, because it's a derby or has to move. It

@@ -4,6 +4,7 @@ import time { Date, DayNumber }
 import ./conflict { Conflict }
 import ./draw { Round }
 import ./league { Fixture, League, TeamId }
+import ./spells { Appearance }
 
 // A fixture that has never had a date has no status.
 pub type Status =
@@ -308,14 +309,14 @@ pub fn Season.missing(self) -> List<Fixture> {
   @league.fixtures().filter(fixture => @date_of(fixture) is none)
 }
 
-// The date of each of a team's matches, in order, and whether it's at home.
-pub fn Season.venues_of(self, team: TeamId) -> List<(Date, Bool)> {
-  var venues = List<(Date, Bool)>()
+// A team's booked matches, in order of date.
+pub fn Season.appearances_of(self, team: TeamId) -> List<Appearance> {
+  var found = List<Appearance>()
   for fixture, status in @statuses {
     if fixture.involves(team) and status is :booked(date) {
-      venues.push((date, fixture.home == team))
+      found.push(Appearance { date, is_home: fixture.home == team })
     }
   }
 
-  venues.sorted()
+  found.sorted()
 }
