@@ -10,38 +10,47 @@ type BadLine { message: Text }
 
 type Keyword = dates | spare | blocked | division | team | closed | derby | unavailable | rest
 
+// A line, cut at its colon.
+data Entry { keyword: Keyword, value: Str }
+
 // The first and last days of one item in a list of dates.
 data Period { first: Date, last: Date }
 
 // A period that's wholly more than this many days outside the season probably has the wrong year.
 const margin_days = 60
 
+// What has been read so far.
+type Draft {
+  league: League = League {},
+  has_rest_line: Bool = false,
+  line_number: Int = 0,
+  periods_by_line: List<(Int, Period)> = [],  // All that were read, for `check_near_season`.
+}
+
 pub fn parse(text: Str) -> League {
   claim if succeeds { result.has_every_division() }
 
-  var league = League {}, seen = Set<Keyword>(), periods = List<(Int, Period)>()
+  var draft = Draft {}
   for index, raw_line in text.trim_prefix("\u{feff}").lines() {
-    line = unicode.trim(without_comment(raw_line))
+    line = unicode.trim(without_comment(raw_line)).replace("\t", " ")
     if line.is_empty() { continue }
-    var named = List<Period>()
-    add_line(edit league, edit seen, edit named, line.replace("\t", " ")) catch e {
-      fail Mistake { line: index + 1, message: e.message }
+    draft.line_number = index + 1
+    draft.add(parse_entry(line)) catch e {
+      fail Mistake { line: draft.line_number, message: e.message }
     }
-
-    for period in named { periods.push((index + 1, period)) }
   }
 
-  if what_is_lacking(league) is some(message) { fail Mistake { line: none, message } }
-  check_near_season(league, periods)
-  league
+  if what_is_lacking(draft.league) is some(message) { fail Mistake { line: none, message } }
+  check_near_season(draft.league, draft.periods_by_line)
+  draft.league
 }
 
 // This has to wait for the whole file, since a blocked: line may be above the season's dates.
-fn check_near_season(league: League, periods: [(Int, Period)]) {
+fn check_near_season(league: League, periods_by_line: [(Int, Period)]) {
   dates = league.playing_dates.keys() + league.spare_dates.keys()
   (some(first), some(last)) = (dates.min(), dates.max()) else panic("a league has playing dates")
   season = Period { first, last }
-  for (line, period) in periods {
+  for (line, period) in periods_by_line {
     if period.days_from(season) > margin_days {
       reason = "is more than {margin_days} days outside the season, which is {season.text()}"
       fail Mistake { line, message: "{period.text()} {reason}" }
@@ -78,42 +87,51 @@ fn what_is_lacking(league: League) -> Text? {
   none
 }
 
-// The line's days and periods are added to `named`.
-fn add_line(edit league: League, edit seen: Set<Keyword>, edit named: List<Period>, line: Str) {
-  claim if (old league).has_every_division() { league.has_every_division() }
-
+fn parse_entry(line: Str) -> Entry {
   if line.chars.any(c => c.is_unsafe_to_print()) {
     fail BadLine { message: "the line has a control character in it" }
   }
 
-  (word, rest) = line.cut(':')
-  (some(keyword), some(untrimmed)) = (Keyword.from_name(word.trim().lower_ascii()), rest) else {
+  (word, after_colon) = line.cut(':')
+  (some(keyword), some(value)) = (Keyword.from_name(word.trim().lower_ascii()), after_colon) else {
     keywords = Keyword.all.map(known => "{known.name}:").join(" ")
     fail BadLine { message: "a line has to begin with one of {keywords}" }
   }
 
-  // Under a division's heading, such a line would seem to be about that division alone.
+  Entry { keyword, value: unicode.trim(value) }
+}
+
+fn Draft.add(edit self, entry: Entry) {
+  claim if (old self).league.has_every_division() { @league.has_every_division() }
+
+  check_position(@league, entry.keyword)
+  value = entry.value
+  match entry.keyword {
+    :dates => @league.playing_dates.extend(@read_dates(value))
+    :spare => @league.spare_dates.extend(@read_dates(value))
+    :blocked => @league.blocked_dates.extend(@read_dates(value))
+    :rest => @set_rest(value)
+    :division => add_division(edit @league, value)
+    :team => add_team(edit @league, value)
+    :closed => @add_closure(value)
+    :derby => @add_derby(value)
+    :unavailable => @add_absence(value)
+  }
+}
+
+// Under a division's heading, a line for the whole league would seem to be about that one alone.
+fn check_position(league: League, keyword: Keyword) {
   if keyword is :dates | :spare | :blocked | :rest and not league.divisions.is_empty() {
     fail BadLine {
       message: "\"{keyword.name}:\" is for the whole league, so put it above the first division",
     }
   }
+}
 
-  is_repeat = not seen.add(keyword)
-  if keyword is :rest and is_repeat { fail BadLine { message: "there's already a \"rest:\" line" } }
-
-  value = unicode.trim(untrimmed)
-  match keyword {
-    :dates => league.playing_dates.extend(parse_dates(value, edit named))
-    :spare => league.spare_dates.extend(parse_dates(value, edit named))
-    :blocked => league.blocked_dates.extend(parse_dates(value, edit named))
-    :rest => league.rest = parse_rest(value)
-    :division => add_division(edit league, value)
-    :team => add_team(edit league, value)
-    :closed => add_closure(edit league, edit named, value)
-    :derby => add_derby(edit league, edit named, value)
-    :unavailable => add_absence(edit league, edit named, value)
-  }
+fn Draft.set_rest(edit self, value: Str) {
+  if @has_rest_line { fail BadLine { message: "there's already a \"rest:\" line" } }
+  @has_rest_line = true
+  @league.rest = parse_rest(value)
 }
 
 fn add_division(edit league: League, name: Str) {
@@ -151,35 +169,35 @@ fn check_name(name: Str) {
   }
 }
 
-fn add_closure(edit league: League, edit named: List<Period>, value: Str) {
+fn Draft.add_closure(edit self, value: Str) {
   (name, dates) = split_at_last(value, " on ") else fail expected("closed: GROUND on DATES")
-  ground = league.find_ground(name)
+  ground = @league.find_ground(name)
     else fail BadLine { message: "no team above this line plays at {name}" }
-  for date in parse_dates(dates, edit named) { league.closures.add((ground, date)) }
+  for date in @read_dates(dates) { @league.closures.add((ground, date)) }
 }
 
-fn add_absence(edit league: League, edit named: List<Period>, value: Str) {
+fn Draft.add_absence(edit self, value: Str) {
   (name, dates) = split_at_last(value, " on ") else fail expected("unavailable: TEAM on DATES")
-  team = known_team(league, name)
-  for date in parse_dates(dates, edit named) { league.absences.add((team, date)) }
+  team = known_team(@league, name)
+  for date in @read_dates(dates) { @league.absences.add((team, date)) }
 }
 
-fn add_derby(edit league: League, edit named: List<Period>, value: Str) {
+fn Draft.add_derby(edit self, value: Str) {
   form = "derby: HOME v AWAY on DATE"
   (teams, date) = split_at_last(value, " on ") else fail expected(form)
   (home, away) = split_at_last(teams, " v ") else fail expected(form)
-  fixture = Fixture { home: known_team(league, home), away: known_team(league, away) }
-  if not league.has_fixture(fixture) {
+  fixture = Fixture { home: known_team(@league, home), away: known_team(@league, away) }
+  if not @league.has_fixture(fixture) {
     fail BadLine { message: "a derby needs two different teams of one division" }
   }
 
-  if league.derbies.has(fixture) {
-    fail BadLine { message: "{league.title(fixture)} already has a derby date" }
+  if @league.derbies.has(fixture) {
+    fail BadLine { message: "{@league.title(fixture)} already has a derby date" }
   }
 
   day = parse_date(date)
-  named.push(Period { first: day, last: day })
-  league.derbies[fixture] = day
+  @note_period(day, day)
+  @league.derbies[fixture] = day
 }
 
 fn known_team(league: League, name: Str) -> TeamId {
@@ -192,15 +210,19 @@ fn parse_rest(value: Str) -> RestDays {
 }
 
 // Reads a list such as "2027-08-30, 2027-09-04 to 2027-12-18 weekly".
-fn parse_dates(list: Str, edit named: List<Period>) -> List<Date> {
+fn Draft.read_dates(edit self, list: Str) -> List<Date> {
   var dates = List<Date>()
   for item in list.split(',') {
     days = parse_item(item)
-    named.push(Period { first: days[0], last: days[days.size - 1] })
+    @note_period(days[0], days[days.size - 1])
     dates.append(days)
   }
 
   dates
+}
+
+fn Draft.note_period(edit self, first: Date, last: Date) {
+  @periods_by_line.push((@line_number, Period { first, last }))
 }
 
 // There's at least one day, and they're in order.
