@@ -2,9 +2,7 @@
 import time { Date }
 import unicode
 import ./league { Fixture, League, RestDays, Team, TeamId, has_letter_or_digit, is_same_name }
-
-// What's wrong with a file, and on which line if it's any one line's fault.
-pub data Mistake { line: Int?, message: Text }
+import ./mistakes { Mistake }
 
 type BadLine { message: Text }
 
@@ -245,7 +243,7 @@ fn parse_range(first: Str, last: Str) -> List<Date> {
 }
 
 fn parse_date(text: Str) -> Date {
-  Date.parse(text) else fail BadLine { message: "{text} isn't a real date in the form 2027-09-04" }
+  Date.parse(text) else fail BadLine { message: mistakes.bad_date(text) }
 }
 
 // It's the last separator that counts, since a name such as Walton on Thames may have one too.

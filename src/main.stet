@@ -6,8 +6,9 @@ import time { Date }
 import zone
 import ./backlog
 import ./league { Fixture, GroundId, League, TeamId }
-import ./league_file { Mistake }
+import ./league_file
 import ./makeup { Objection }
+import ./mistakes { Mistake }
 import ./planner
 import ./report
 import ./season { Season }
@@ -285,14 +286,14 @@ fn change_season(
 fn find_fixture(league: League, home: Str, away: Str) -> Fixture {
   fixture = Fixture { home: find_team(league, home), away: find_team(league, away) }
   if not league.has_fixture(fixture) {
-    fail Refusal { message: "{league.title(fixture)} isn't a league match" }
+    fail Refusal { message: mistakes.not_a_match(league, fixture) }
   }
 
   fixture
 }
 
 fn find_team(league: League, name: Str) -> TeamId {
-  league.find_team(name) else fail Refusal { message: "the league has no team called \"{name}\"" }
+  league.find_team(name) else fail Refusal { message: mistakes.unknown_team(name) }
 }
 
 fn find_ground(league: League, name: Str) -> GroundId {

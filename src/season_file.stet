@@ -4,7 +4,7 @@ import time { Date }
 import unicode
 import ./draw { Round }
 import ./league { Fixture, League, TeamId }
-import ./league_file { Mistake }
+import ./mistakes { Mistake }
 import ./season { Bye, Rounds, Season }
 
 const columns: List<Text> = ["round", "date", "home", "away", "status"]
@@ -154,9 +154,14 @@ fn parse_row(league: League, cells: [Text], edit seen: Set<Fixture>) -> Row {
   }
 
   fixture = Fixture { home: known_team(league, home), away: known_team(league, away) }
-  title = league.title(fixture)
-  if not league.has_fixture(fixture) { fail BadRow { message: "{title} isn't a league match" } }
-  if not seen.add(fixture) { fail BadRow { message: "{title} is here twice" } }
+  if not league.has_fixture(fixture) {
+    fail BadRow { message: mistakes.not_a_match(league, fixture) }
+  }
+
+  if not seen.add(fixture) {
+    fail BadRow { message: "{league.title(fixture)} is here twice" }
+  }
+
   if status == "postponed" {
     if date is none {
       fail BadRow { message: "a postponed match needs the date that it lost" }
@@ -186,9 +191,9 @@ fn parse_round(cell: Str) -> Round? {
 
 fn parse_date(cell: Str) -> Date? {
   if cell.is_empty() { return none }
-  Date.parse(cell) else fail BadRow { message: "{cell} isn't a real date in the form 2027-09-04" }
+  Date.parse(cell) else fail BadRow { message: mistakes.bad_date(cell) }
 }
 
 fn known_team(league: League, name: Str) -> TeamId {
-  league.find_team(name) else fail BadRow { message: "the league has no team called \"{name}\"" }
+  league.find_team(name) else fail BadRow { message: mistakes.unknown_team(name) }
 }
