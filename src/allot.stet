@@ -2,6 +2,7 @@
 import time { DayNumber }
 import ./conflict { Conflict }
 import ./league { Fixture, League }
+import ./none_last
 
 // A match, and the days that it could have if it were the only one waiting, earliest first.
 pub data Request { fixture: Fixture, days: List<DayNumber> }
@@ -69,8 +70,8 @@ fn Board.try_every_order(edit self, latest: (DayNumber, Size)?, edit best: List<
 }
 
 // Lower is better: the fewest left out, and then the earliest days for the front of the queue.
-fn rank(given: [DayNumber?]) -> (Int, List<Int>) {
-  (given.count(day => day is none), given.map(day => day.map(n => Int(n)) else Int.max_value()))
+fn rank(given: [DayNumber?]) -> (Int, List<none_last.SortKey>) {
+  (given.count(day => day is none), given.map(day => none_last.number(day)))
 }
 
 // Serves the queue in order, and then fits in whatever else it can.

@@ -3,6 +3,7 @@ import time { Date }
 import ./allot { Request, allot }
 import ./league { Fixture }
 import ./makeup
+import ./none_last
 import ./off_limits { OffLimits, crowds_a_derby, holds_day, is_lost_day }
 import ./season { Season, is_pairing }
 
@@ -146,10 +147,7 @@ fn queue(season: Season) -> List<Fixture> {
 
   season.league.fixtures()
     .filter(fixture => season.statuses.get(fixture)?.held_date() is none)
-    .sorted_by(fixture => match season.statuses.get(fixture) {
-      some(:postponed(lost)) => Int(lost.day_number())
-      else => Int.max_value()
-    })
+    .sorted_by(fixture => none_last.date(season.statuses.get(fixture)?.lost_date()))
 }
 
 fn request_for(season: Season, fixture: Fixture, from: Date, off_limits: OffLimits) -> Request {

@@ -5,6 +5,7 @@ import zone
 import ./draw { Round }
 import ./league { DivisionId, Fixture, League, TeamId }
 import ./makeup { Objection }
+import ./none_last
 import ./season { Obstacle, Season, is_pairing }
 import ./spells { Appearance }
 
@@ -187,14 +188,7 @@ fn card_lines(season: Season, team: TeamId) -> List<CardLine> {
     })
   }
 
-  // What has no date comes last.
-  last = Int.max_value()
-  found.sort_by(
-    line => (
-      line.date.map(date => Int(date.day_number())) else last,
-      line.round.map(round => Int(round)) else last,
-    )
-  )
+  found.sort_by(line => (none_last.date(line.date), none_last.number(line.round)))
   found
 }
 

@@ -130,6 +130,10 @@ pub fn Status.held_date(self) -> Date? {
   }
 }
 
+pub fn Status.lost_date(self) -> Date? {
+  if self is :postponed(date) { date } else { none }
+}
+
 pub fn Season.is_playing(self, team: TeamId, date: Date) -> Bool {
   @statuses.any((fixture, status) => fixture.involves(team) and status.held_date() == date)
 }

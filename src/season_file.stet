@@ -5,6 +5,7 @@ import unicode
 import ./draw { Round }
 import ./league { Fixture, League, TeamId }
 import ./mistakes { Mistake }
+import ./none_last
 import ./season { Bye, Rounds, Season }
 
 const columns: List<Text> = ["round", "date", "home", "away", "status"]
@@ -47,7 +48,7 @@ fn rows_of(season: Season) -> List<Row> {
     rows.push(Row { round: bye.round, date: bye.date, entry: :bye(bye.team) })
   }
 
-  rows.sort_by(row => row.date.map(date => Int(date.day_number())) else Int.max_value())
+  rows.sort_by(row => none_last.date(row.date))
   rows
 }
 
