@@ -1,5 +1,8 @@
-// What keeps two matches apart. Everything that books, offers or plans a date asks here. The spec
-// functions in season.stet say the same in their own words, so that the claims can check this.
+// What keeps two matches apart. Everything that books, offers or plans a date asks here.
+//
+// The spec functions in season.stet and off_limits.stet say the same in their own words, so that
+// the claims can check this. The Scorer counts each ground's matches by day, but only to guide the
+// search for a new season.
 import time { DayNumber }
 import ./league { Fixture, League, RestDays }
 
